@@ -1,0 +1,53 @@
+// Short ways to write events, and some old riddles whose answers are well known.
+import ./story { Basis, Count, Event, Fraction, Hand, Loan, Share, Transfer }
+
+pub fn share(
+  from: Hand,
+  to: Hand,
+  fraction: (Count, Count),
+  basis: Basis,
+  extra: Size = 0,
+  borrowed: Size = 0,
+) -> Event {
+  portion = Share {
+    fraction: Fraction { numerator: fraction.0, denominator: fraction.1 },
+    basis,
+    extra,
+    borrowed,
+  }
+
+  :transfer(Transfer { from, to, portion: :share(portion) })
+}
+
+pub fn gift(from: Hand, to: Hand, count: Count) -> Event {
+  :transfer(Transfer { from, to, portion: :gift(count) })
+}
+
+pub fn double(from: Hand, to: Hand) -> Event { :transfer(Transfer { from, to, portion: :double }) }
+pub fn borrow(borrower: Hand, count: Count) -> Event { :borrow(Loan { borrower, count }) }
+pub fn repay(borrower: Hand, count: Count) -> Event { :repay(Loan { borrower, count }) }
+
+// A herd of 17 is left to three heirs, and nothing is over.
+pub fn seventeen_camels() -> List<Event> {
+  [
+    borrow(0, 1),
+    share(0, 1, (1, 2), :original, borrowed: 1),
+    share(0, 2, (1, 3), :original, borrowed: 1),
+    share(0, 3, (1, 9), :original, borrowed: 1),
+    repay(0, 1),
+  ]
+}
+
+// Each of three gatekeepers takes half and one more, which leaves 1 of 22.
+pub fn three_gates() -> List<Event> {
+  [
+    share(0, 1, (1, 2), :remaining, extra: 1),
+    share(0, 2, (1, 2), :remaining, extra: 1),
+    share(0, 3, (1, 2), :remaining, extra: 1),
+  ]
+}
+
+// Three neighbors with 39, 21 and 12 each double the other two, and all end with 24.
+pub fn three_neighbors() -> List<Event> {
+  [double(0, 1), double(0, 2), double(1, 0), double(1, 2), double(2, 0), double(2, 1)]
+}
