@@ -1,4 +1,5 @@
 // The facts that a riddle may reveal about its end, and how the final herds follow from them.
+import ./amount { Amount }
 import ./story { Count, Hand, Herds, max_hands }
 
 // How many people start with a herd. They're the first hands.
@@ -23,15 +24,6 @@ pub spec fn is_true(fact: Fact, herders: Herders, herds: Herds) -> Bool {
 pub spec fn all_true(facts: [Fact], herders: Herders, herds: Herds) -> Bool {
   every fact in facts { is_true(fact, herders, herds) }
 }
-
-// A bar in a diagram: some equal boxes, which each hold the same unknown number, and some animals.
-pub data Amount { boxes: Int = 0, animals: Int = 0 }
-
-pub fn Amount.plus(self, other: Amount) -> Amount {
-  Amount { boxes: @boxes + other.boxes, animals: @animals + other.animals }
-}
-
-pub fn Amount.value(self, box_size: Int) -> Int { @boxes * box_size + @animals }
 
 // How to work out the final herds. The `yardstick`'s herd is drawn as one box, and each herder's
 // as one of `bars`. Then `measure`, a fact that says that `measured` is `count` animals, gives the

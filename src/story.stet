@@ -158,3 +158,26 @@ pub proof fn none_created_or_lost(events: [Event], stages: [Stage], at: Int) {
 
   if at > 0 { none_created_or_lost(events, stages, at - 1) }
 }
+
+// Whether no animal passes to or from this hand, apart from loans. What remains of such a herd is
+// still the original herd.
+pub fn is_untouched(events: [Event], hand: Hand) -> Bool {
+  claim result == leaves_alone(events, hand)
+
+  events.all(event => not event.touches(hand))
+}
+
+fn Event.touches(self, hand: Hand) -> Bool {
+  self is :transfer(transfer) and (transfer.from == hand or transfer.to == hand)
+}
+
+pub spec fn leaves_alone(events: [Event], hand: Hand) -> Bool {
+  every event in events { not event.touches(hand) }
+}
+
+pub proof fn untouched_is_original(events: [Event], stages: [Stage], at: Int, hand: Hand) {
+  require is_history(events, stages), 0 <= at < stages.size, leaves_alone(events[..at], hand)
+  claim stages[at].herds[hand] == stages[0].herds[hand] + stages[at].owed[hand]
+
+  if at > 0 { untouched_is_original(events, stages, at - 1, hand) }
+}

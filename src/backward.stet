@@ -1,0 +1,205 @@
+// Solves a puzzle as a pupil would, by undoing one event at a time.
+//
+// A fraction of the original herd can't be undone with plain numbers, since that herd is the
+// unknown. So it's drawn as equal boxes, which are carried back to the start and measured there.
+part proofs/backward
+
+import ./amount { Amount }
+import ./facts { Ending, Fact, Herders }
+import ./story { Count, Event, Fraction, Hand, Herds, Share, Stage, Transfer, max_hands }
+
+// More boxes than this would be too narrow to count on the page.
+const max_boxes = 24
+
+// The herder whose original herd may be drawn as boxes.
+pub const owner: Hand = 0
+
+// All that a pupil is told.
+pub data Puzzle { herders: Herders, events: List<Event>, facts: List<Fact> }
+
+// Whether `stages` agrees with the events and with the final facts.
+pub spec fn fits(puzzle: Puzzle, stages: [Stage]) -> Bool {
+  story.is_history(puzzle.events, stages)
+    and facts.all_true(puzzle.facts, puzzle.herders, stages[puzzle.events.size].herds)
+}
+
+// The owner's original herd, with `borrowed` more, is drawn as this many boxes. A puzzle that
+// needs no boxes has just one.
+pub data Scale { boxes: Count, borrowed: Size }
+
+// Whether a share is undone in boxes, and not by counting the parts that it left behind.
+pub fn Scale.measures(self, transfer: Transfer, herders: Herders) -> Bool {
+  @boxes > 1 and borrowed_in_original(transfer, herders) == @borrowed
+}
+
+// If a visitor takes a share of the owner's original herd, returns the loan that it counts.
+fn borrowed_in_original(transfer: Transfer, herders: Herders) -> Size? {
+  :share(share) = transfer.portion else return none
+  is_boxed = share.basis == :original and transfer.from == owner and transfer.to >= herders
+  if is_boxed { share.borrowed } else { none }
+}
+
+// What's known of each herd at one stage. Only the herders' amounts mean anything.
+pub type Amounts = [Amount; max_hands]
+
+// The whole of a solution. `amounts` has an entry for each stage, from the start to the end.
+pub data Working { ending: Ending, scale: Scale, amounts: List<Amounts>, box_size: Int }
+
+// Whether an amount is `count` animals, in a story that begins with `start`.
+spec fn stands_for(bar: Amount, count: Int, scale: Scale, start: Herds) -> Bool {
+  amount.stands_for(bar, count, scale.boxes, start[owner] + scale.borrowed)
+}
+
+// Whether `amounts` stands for the herders' herds at one stage.
+spec fn describes(amounts: Amounts, stages: [Stage], at: Int, herders: Int, scale: Scale) -> Bool {
+  0 <= at < stages.size and every hand in 0..max_hands {
+    hand >= herders or stands_for(amounts[hand], stages[at].herds[hand], scale, stages[0].herds)
+  }
+}
+
+// Returns what a share took, given what it left. With the extra animals put back, what it left is
+// all the parts that weren't taken.
+fn taken_from(left: Amount, share: Share) -> Amount? {
+  Fraction { numerator, denominator } = share.fraction
+  extra = Amount { animals: share.extra }
+  taken = try left.plus(extra).scaled(numerator, denominator - numerator)
+  taken.plus(extra)
+}
+
+// Returns what a transfer moved, given the amounts after it.
+fn moved_by(
+  transfer: Transfer,
+  after: Amounts,
+  herders: Herders,
+  scale: Scale,
+  is_untouched: Bool,
+) -> Amount? {
+  if transfer.from >= herders { return none }
+  match transfer.portion {
+    :gift(count) => Amount { animals: count }
+    :double => if transfer.to < herders { after[transfer.to].scaled(1, 2) } else { none }
+    :share(share) if scale.measures(transfer, herders) => {
+      Fraction { numerator, denominator } = share.fraction
+      taken = try Amount { boxes: scale.boxes }.scaled(numerator, denominator)
+      taken.plus(Amount { animals: share.extra })
+    }
+    :share(share) if share.basis == :remaining or is_untouched => {
+      taken_from(after[transfer.from], share)
+    }
+    :share(_) => none
+  }
+}
+
+// Returns the amounts before the event at `at`, given those after it.
+fn undo(puzzle: Puzzle, at: Size, after: Amounts, scale: Scale) -> Amounts? {
+  require at < puzzle.events.size
+  claim every stages: List<Stage> {
+    if result is some(before)
+        and fits(puzzle, stages)
+        and describes(after, stages, at + 1, puzzle.herders, scale) {
+      describes(before, stages, at, puzzle.herders, scale)
+    }
+  }
+
+  var before = after
+  match puzzle.events[at] {
+    :borrow(loan) => before[loan.borrower].animals -= loan.count
+    :repay(loan) => before[loan.borrower].animals += loan.count
+    :transfer(transfer) => {
+      is_untouched = story.is_untouched(puzzle.events[..at], transfer.from)
+      moved = try moved_by(transfer, after, puzzle.herders, scale, is_untouched)
+      before[transfer.from] = after[transfer.from].plus(moved)
+      before[transfer.to] = after[transfer.to].minus(moved)
+
+      prove every stages: List<Stage> {
+        if fits(puzzle, stages) and describes(after, stages, at + 1, puzzle.herders, scale) {
+          describes(before, stages, at, puzzle.herders, scale)
+        }
+      } by {
+        if fits(puzzle, stages) and describes(after, stages, at + 1, puzzle.herders, scale) {
+          if is_untouched {
+            story.untouched_is_original(puzzle.events, stages, at, transfer.from)
+          }
+
+          moved_is_true(transfer, after, puzzle.herders, scale, is_untouched, moved, stages, at)
+          putting_back_is_true(transfer, after, puzzle.herders, scale, moved, before, stages, at)
+        }
+      }
+    }
+  }
+
+  if before[..puzzle.herders].all(bar => bar.can_be_drawn()) { before } else { none }
+}
+
+// Whether the working's amounts are the herders' herds at every one of these stages.
+pub spec fn agrees(working: Working, stages: [Stage], herders: Herders) -> Bool {
+  working.amounts.size == stages.size and every at in 0..stages.size {
+    every hand in 0..herders {
+      bar = working.amounts[at][hand]
+      stages[at].herds[hand] == bar.boxes * working.box_size + bar.animals
+    }
+  }
+}
+
+// Whether the working agrees with every way that the story could have gone.
+pub spec fn solves(working: Working, puzzle: Puzzle) -> Bool {
+  every stages: List<Stage> {
+    if fits(puzzle, stages) { agrees(working, stages, puzzle.herders) }
+  }
+}
+
+fn solve_at_scale(puzzle: Puzzle, ending: Ending, scale: Scale) -> Working? {
+  proved require facts.settles(ending, puzzle.facts, puzzle.herders)
+  claim if result is some(working) { solves(working, puzzle) }
+
+  var last = [Amount {}; max_hands]
+  for hand in 0..puzzle.herders { last[hand] = Amount { animals: ending.herd(hand) } }
+
+  var amounts = List.filled(puzzle.events.size + 1, last)
+  for at in reverse 0..puzzle.events.size {
+    invariant amounts.size == puzzle.events.size + 1
+    invariant every stages: List<Stage> {
+      if fits(puzzle, stages) {
+        every done in at..stages.size {
+          describes(amounts[done], stages, done, puzzle.herders, scale)
+        }
+      }
+    }
+
+    amounts[at] = try undo(puzzle, at, amounts[at + 1], scale)
+  }
+
+  // The original herd is now known in two ways, and the boxes that only one has hold its animals.
+  original = amounts[0][owner]
+  spare_boxes = scale.boxes - original.boxes
+  in_spare_boxes = original.animals + scale.borrowed
+  if spare_boxes <= 0 or in_spare_boxes % spare_boxes != 0 { return none }
+
+  working = Working { ending, scale, amounts, box_size: in_spare_boxes / spare_boxes }
+  prove every stages: List<Stage> {
+    if fits(puzzle, stages) { agrees(working, stages, puzzle.herders) }
+  } by {
+    if fits(puzzle, stages) { measuring_is_true(working, stages, puzzle.herders) }
+  }
+
+  working
+}
+
+// Returns the working with the fewest boxes, or none if bars of whole boxes and whole animals
+// don't lead to one answer.
+pub fn solve(puzzle: Puzzle) -> Working? {
+  claim if result is some(working) { solves(working, puzzle) }
+
+  ending = try facts.deduce(puzzle.facts, puzzle.herders)
+  var borrowed: Size = 0
+  for event in puzzle.events {
+    :transfer(transfer) = event else continue
+    borrowed = borrowed_in_original(transfer, puzzle.herders) else borrowed
+  }
+
+  for boxes in 1..=max_boxes {
+    if solve_at_scale(puzzle, ending, Scale { boxes, borrowed }) is some(working) { return working }
+  }
+
+  none
+}
