@@ -17,6 +17,16 @@ pub const owner: Hand = 0
 // All that a pupil is told.
 pub data Puzzle { herders: Herders, events: List<Event>, facts: List<Fact> }
 
+// How many people appear in the story, apart from the trader.
+pub fn Puzzle.hands(self) -> Int {
+  var hands: Int = @herders
+  for event in @events {
+    if event is :transfer(transfer) { hands = max(hands, transfer.to + 1) }
+  }
+
+  hands
+}
+
 // Whether `stages` agrees with the events and with the final facts.
 pub spec fn fits(puzzle: Puzzle, stages: [Stage]) -> Bool {
   story.is_history(puzzle.events, stages)

@@ -1,4 +1,5 @@
 // Short ways to write events, and some old riddles whose answers are well known.
+import ./cast { Animal, Cast }
 import ./story { Basis, Count, Event, Fraction, Hand, Loan, Share, Transfer }
 
 pub fn share(
@@ -50,4 +51,8 @@ pub fn three_gates() -> List<Event> {
 // Three neighbors with 39, 21 and 12 each double the other two, and all end with 24.
 pub fn three_neighbors() -> List<Event> {
   [double(0, 1), double(0, 2), double(1, 0), double(1, 2), double(2, 0), double(2, 1)]
+}
+
+pub fn people(animal: Animal = :camel) -> Cast {
+  Cast { animal, names: ["Amira", "Bashir", "Chen", "Dalia", "Emeka", "Farid"] }
 }
