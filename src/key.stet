@@ -1,6 +1,6 @@
 // Explains a riddle's working as steps, each with a few sentences and a bar diagram.
 import ./amount { Amount }
-import ./backward { owner }
+import ./backward { Puzzle, Working, owner }
 import ./cast { Cast }
 import ./riddle { Riddle }
 import ./story { Fraction, Hand, Share, Transfer }
@@ -190,8 +190,143 @@ fn original_herd(riddle: Riddle, cast: Cast) -> Text {
   if borrowed == 0 { herd } else { "{herd}, counting {wording.the_borrowed(borrowed, cast)}," }
 }
 
-pub fn steps(riddle: Riddle, cast: Cast) -> List<Step> {
-  var steps = List<Step>()
+// Explains how the final facts give the final herds. Its boxes are called units, since they aren't
+// the size of the boxes that the original herd is drawn with.
+fn finding_the_end(riddle: Riddle, cast: Cast) -> Step {
+  Puzzle { herders, facts, .. } = riddle.puzzle
+  ending = riddle.working.ending
+  is_told = facts.all(fact => fact is :has(_, _))
+  var step = Step {
+    heading: "Start from the end",
+    recap: facts.map(fact => wording.fact_sentence(fact, herders, cast)).join(" "),
+    lines: [],
+    bars: [],
+    box_size: ending.box_size,
+    is_measured: true,
+  }
+
+  var in_units = List<Text>(), in_animals = List<Text>()
+  for hand, bar in ending.bars {
+    name = cast.name(hand)
+    amount = if is_told { Amount { animals: ending.herd(hand) } } else { bar }
+    step.bars.push(Bar { hand, label: "{name} at the end", pieces: [Piece { amount }] })
+    in_animals.push("{name} has {ending.herd(hand)}")
+    if hand != ending.yardstick { in_units.push("{name} has {units(bar)}") }
+  }
+
+  if is_told { return step }
+
+  yardstick = cast.name(ending.yardstick)
+  step.lines.push("Call {yardstick}'s herd 1 unit. Then {wording.listed(in_units)}.")
+  counted: Text = if ending.measure is :has(who, _) {
+    "{cast.name(who)} has"
+  } else {
+    "Together they have"
+  }
+
+  step.lines.push("{counted} {units(ending.measured)}, which is {ending.count}.")
+  if ending.measured != (Amount { boxes: 1 }) {
+    step.lines.push("So 1 unit is {solved(ending.measured, ending.count)} = {ending.box_size}.")
+  }
+
+  step.lines.push("At the end, {wording.listed(in_animals)}.")
+  step
+}
+
+fn units(amount: Amount) -> Text { written(amount, "unit", "units") }
+
+// The sum that gives one box, if `amount` is `count` animals.
+fn solved(amount: Amount, count: Int) -> Text {
+  if amount.animals == 0 { return "{count} ÷ {amount.boxes}" }
+  difference = "{count} − {amount.animals}"
+  if amount.boxes == 1 { difference } else { "({difference}) ÷ {amount.boxes}" }
+}
+
+// Explains how the two pictures of the original herd give the size of a box.
+fn measuring(riddle: Riddle, cast: Cast) -> Step {
+  Working { scale, amounts, box_size, .. } = riddle.working
+  drawn = Amount { boxes: scale.boxes }
+  found = amounts[0][owner].plus(Amount { animals: scale.borrowed })
+  spare = Amount { boxes: drawn.boxes - found.boxes }
+
+  var lines: List<Text> = ["{cast.name(owner)}'s original herd is {in_boxes(amounts[0][owner])}."]
+  if scale.borrowed > 0 {
+    lines.push("With {wording.the_borrowed(scale.borrowed, cast)}, it's {in_boxes(found)}.")
+  }
+
+  lines.push(
+    "We drew that as {in_boxes(drawn)}, so the other {in_boxes(spare)} must hold {found.animals}."
+  )
+  if spare.boxes > 1 {
+    lines.push("One box holds {found.animals} ÷ {spare.boxes} = {box_size}.")
+  }
+
+  for herder, amount in amounts[0][..riddle.puzzle.herders] {
+    if amount.boxes == 0 { continue }
+    animals = if amount.animals > 0 { " + {amount.animals}" } else { "" }
+    lines.push(
+      "{cast.name(herder)} began with {amount.boxes} × {box_size}{animals} = {amount.value(box_size)}."
+    )
+  }
+
+  bars: List<Bar> = [
+    Bar { hand: owner, label: "as we drew it", pieces: [Piece { amount: drawn }] },
+    Bar { hand: owner, label: "as we found it", pieces: [Piece { amount: found }] },
+  ]
+  Step { heading: "Measure a box", lines, bars, box_size, is_measured: true }
+}
+
+// The whole key. `check` is a table of the story played forward, whose first row is its headings.
+pub data Key { steps: List<Step>, answer: Text, check: List<List<Text>> }
+
+pub fn explain(riddle: Riddle, cast: Cast) -> Key {
+  var steps: List<Step> = [finding_the_end(riddle, cast)]
   for at in reverse 0..riddle.puzzle.events.size { steps.push(undoing(riddle, cast, at)) }
-  steps
+  if riddle.working.scale.boxes > 1 { steps.push(measuring(riddle, cast)) }
+
+  herds = List.filled_by(riddle.puzzle.herders, herder => {
+    "{cast.name(herder)} had {cast.count(riddle.start()[herder])}"
+  })
+
+  Key { steps, answer: "At the start, {wording.listed(herds)}.", check: check_table(riddle, cast) }
+}
+
+// The last column is added up afresh in each row, so that a reader sees that it never changes.
+fn check_table(riddle: Riddle, cast: Cast) -> List<List<Text>> {
+  hands = riddle.puzzle.hands()
+  has_loan = riddle.puzzle.events.any(event => event is :borrow(_))
+
+  var headings: List<Text> = ["After"]
+  headings.extend(cast.names[..hands])
+  headings.append(if has_loan { ["On loan", "All but loans"] } else { ["In all"] })
+
+  var rows: List<List<Text>> = [headings]
+  for at, stage in riddle.stages {
+    var row: List<Text> = [if at == 0 { "the start" } else { "event {at}" }]
+    for herd in stage.herds[..hands] { row.push("{herd}") }
+    if has_loan { row.push("{stage.owed.sum()}") }
+    row.push("{stage.herds.sum() - stage.owed.sum()}")
+    rows.push(row)
+  }
+
+  rows
+}
+
+pub const check_heading: Str = "Check by playing the story forward"
+
+pub fn Key.plain_text(self) -> Text {
+  var text = "{@answer}\n"
+  for step in @steps {
+    text.add("\n{step.heading}{if step.recap.is_empty() { "" } else { ": {step.recap}" }}\n")
+    for line in step.lines { text.add("  {line}\n") }
+  }
+
+  text.add("\n{check_heading}\n")
+  for row in @check {
+    text.add("  {row[0].pad_end(9)}")
+    for column in 1..row.size { text.add(row[column].pad_start(@check[0][column].size + 2)) }
+    text.add("\n")
+  }
+
+  text
 }

@@ -1,6 +1,5 @@
-import ./backward { Puzzle }
 import ./examples { double, gift, people, share }
-import ./facts { Fact }
+import ./facts { Comparison, Fact }
 import ./maker
 import ./plot { Level }
 import ./story { Event, Herds }
@@ -57,4 +56,30 @@ test "every herd that an event changes gets a bar of its size before the event" 
       expect sizes == if before[herder] == after[herder] { [] } else { [before[herder]] }
     }
   }
+}
+
+test "the final herds are worked out in units" {
+  told: List<Fact> = [:compared(Comparison { who: 1, other: 0, more: 9 }), :together(19)]
+  expect finding_the_end(example([double(0, 1)], told, [12, 7, 0, 0, 0, 0]), people()).lines == [
+    "Call Amira's herd 1 unit. Then Bashir has 1 unit + 9.",
+    "Together they have 2 units + 9, which is 19.",
+    "So 1 unit is (19 − 9) ÷ 2 = 5.",
+    "At the end, Amira has 5 and Bashir has 14.",
+  ]
+}
+
+test "the key to the 17 camels" {
+  key = explain(example(examples.seventeen_camels(), [:has(0, 0)], [17, 0, 0, 0, 0, 0]), people())
+  expect key.answer == "At the start, Amira had 17 camels."
+  expect key.steps.map(step => step.heading).join(", ")
+    == "Start from the end, Undo event 5, "
+      + "Undo event 4, Undo event 3, Undo event 2, Undo event 1, Measure a box"
+  expect key.steps[6].lines == [
+    "Amira's original herd is 17 boxes.",
+    "With the borrowed camel, it's 17 boxes + 1.",
+    "We drew that as 18 boxes, so the other 1 box must hold 1.",
+    "Amira began with 17 × 1 = 17.",
+  ]
+  expect key.check[0] == ["After", "Amira", "Bashir", "Chen", "Dalia", "On loan", "All but loans"]
+  expect key.check[5] == ["event 4", "1", "9", "6", "2", "1", "17"]
 }

@@ -1,7 +1,9 @@
 // The command: reads the options, makes one riddle, and prints or saves it.
 import cli
+import error
 import io
 import ./cast { Animal }
+import ./key
 import ./maker
 import ./plot { Level }
 import ./wording
@@ -12,10 +14,15 @@ data Options {
   seed: u32?,              // the riddle's number, which is chosen at random if it's left out
   animal: Animal?,         // what's in the herd
   out: cli.File?,          // save the story here, and don't print it
+  key: cli.File?,          // also save the answer key here
 }
 
 Options is cli.Cli {
-  level as "-l --level", seed as "-s --seed", animal as "-a --animal", out as "-o --out"
+  level as "-l --level",
+  seed as "-s --seed",
+  animal as "-a --animal",
+  out as "-o --out",
+  key as "-k --key"
 }
 
 // A random seed is kept short enough to copy from a printed page.
@@ -29,6 +36,16 @@ fn run(options: Options) {
 
   story = "{wording.tell(riddle.puzzle, people).plain_text()}\n{label}\n"
   io.save_or_print(options.out?.path(), add => add(story))
+
+  key_file = options.key else return
+
+  // This is asked once the story is saved, since a missing file is the same as no other.
+  if options.out is some(out) and io.is_same_file(out.path(), key_file.path()) {
+    fail error.other("the key wasn't saved, because it would replace the story")
+  }
+
+  answers = "{key.explain(riddle, people).plain_text()}\n{label}\n"
+  io.save_or_print(key_file.path(), add => add(answers))
 }
 
 fn main() -> u8 {

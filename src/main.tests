@@ -33,3 +33,16 @@ test "a file that can't be saved exits with 1" with scenarios {
       == CommandResult { exit_code: 1, stderr: "herd: \"nowhere/story\": no such file or folder\n" }
   })
 }
+
+test "the key is saved only on request, and never over the story" with scenarios {
+  with_tool(() => {
+    story = run_command("-s 7").stdout
+    expect not story.contains("Undo")
+    expect run_command("-s 7 --key key") == CommandResult { stdout: story }
+    expect read_file("key") is some(saved) and saved.contains("Undo event 5")
+
+    message = "herd: the key wasn't saved, because it would replace the story\n"
+    expect run_command("-s 7 -o both -k ./both") == CommandResult { exit_code: 1, stderr: message }
+    expect read_file("both") == story
+  })
+}
