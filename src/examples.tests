@@ -56,3 +56,9 @@ pub fn three_neighbors() -> List<Event> {
 pub fn people(animal: Animal = :camel) -> Cast {
   Cast { animal, names: ["Amira", "Bashir", "Chen", "Dalia", "Emeka", "Farid"] }
 }
+
+// All the text on an SVG page, in order, with a space between lines.
+pub fn words_of(svg: Str) -> Text {
+  lines = svg.split_text("</text>").map(before => before.cut_last('>').1 else "")
+  lines.join(" ").replace("&#39;", "'").replace("&quot;", "\"")
+}

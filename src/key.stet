@@ -20,6 +20,11 @@ pub data Step {
   bars: List<Bar>,
   box_size: Int,
   is_measured: Bool = false,
+  is_in_units: Bool = false,
+}
+
+pub fn Step.in_words(self, amount: Amount) -> Text {
+  if @is_in_units { units(amount) } else { in_boxes(amount) }
 }
 
 pub fn Bar.total(self) -> Amount {
@@ -32,7 +37,7 @@ pub fn Bar.total(self) -> Amount {
 }
 
 // As in "7", "1 box" and "3 boxes + 7".
-pub fn in_boxes(amount: Amount) -> Text { written(amount, "box", "boxes") }
+fn in_boxes(amount: Amount) -> Text { written(amount, "box", "boxes") }
 
 fn written(amount: Amount, one: Str, many: Str) -> Text {
   if amount.boxes == 0 { return "{amount.animals}" }
@@ -203,6 +208,7 @@ fn finding_the_end(riddle: Riddle, cast: Cast) -> Step {
     bars: [],
     box_size: ending.box_size,
     is_measured: true,
+    is_in_units: true,
   }
 
   var in_units = List<Text>(), in_animals = List<Text>()

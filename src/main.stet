@@ -4,8 +4,10 @@ import error
 import io
 import ./cast { Animal }
 import ./key
+import ./key_page
 import ./maker
 import ./plot { Level }
+import ./story_page
 import ./wording
 
 // Makes a riddle about sharing out a herd, which is best solved by working backward.
@@ -15,6 +17,7 @@ data Options {
   animal: Animal?,         // what's in the herd
   out: cli.File?,          // save the story here, and don't print it
   key: cli.File?,          // also save the answer key here
+  text: Bool,              // write plain text, and not SVG
 }
 
 Options is cli.Cli {
@@ -34,7 +37,13 @@ fn run(options: Options) {
   people = cast.choose(seed, options.animal)
   label = "Sharing Out the Herd: level {options.level.name}, seed {seed}"
 
-  story = "{wording.tell(riddle.puzzle, people).plain_text()}\n{label}\n"
+  telling = wording.tell(riddle.puzzle, people)
+  story: Text = if options.text {
+    "{telling.plain_text()}\n{label}\n"
+  } else {
+    story_page.draw(riddle.puzzle, people, label)
+  }
+
   io.save_or_print(options.out?.path(), add => add(story))
 
   key_file = options.key else return
@@ -44,7 +53,13 @@ fn run(options: Options) {
     fail error.other("the key wasn't saved, because it would replace the story")
   }
 
-  answers = "{key.explain(riddle, people).plain_text()}\n{label}\n"
+  explained = key.explain(riddle, people)
+  answers: Text = if options.text {
+    "{explained.plain_text()}\n{label}\n"
+  } else {
+    key_page.draw(explained, telling.title, label)
+  }
+
   io.save_or_print(key_file.path(), add => add(answers))
 }
 

@@ -7,6 +7,7 @@ test "the story is printed, or else saved" with scenarios {
   with_tool(() => {
     printed = run_command("--level easy --seed 7 --animal goat")
     expect printed.exit_code == 0 and printed.stdout.contains("herd of goats")
+    expect printed.stdout.starts_with("<svg ")
     expect run_command("-l easy -s 7 -a goat -o story") == CommandResult {}
     expect read_file("story") == printed.stdout
   })
@@ -14,9 +15,9 @@ test "the story is printed, or else saved" with scenarios {
 
 test "a random riddle can be made again from the seed that it shows" with scenarios {
   with_tool(() => {
-    first = run_command("").stdout
+    first = run_command("--text").stdout
     (_, some(seed)) = first.cut_text(", seed ") else panic("the story shows its seed")
-    expect run_command("--seed {seed.trim()}").stdout == first
+    expect run_command("--text --seed {seed.trim()}").stdout == first
   })
 }
 

@@ -1,0 +1,145 @@
+// Draws a step's bars. Within a step, every animal has the same width.
+import markup
+import ./key { Bar, Fate, Step }
+import ./page { Font, Page }
+import ./pictures
+
+pub const width = 360
+const bar_height = 20
+const put_back_color: Str = "#ffe08a"
+const digits = Font { size: 11, anchor: :middle }
+
+// The stripes that mark a box. A page with bars needs this once.
+pub const stripes: Html = """
+  <pattern id="stripes" width="5" height="5" patternUnits="userSpaceOnUse" patternTransform="rotate(45)"><path d="M2 0v5" stroke="#33281e" stroke-opacity="0.16" stroke-width="1.5"/></pattern>
+
+  """
+
+// One rectangle of a bar. `from` and `to` count animals from the bar's left end.
+data Cell { from: Int, to: Int, fate: Fate, is_box: Bool, label: Text }
+
+fn cells(bar: Bar, step: Step) -> List<Cell> {
+  var cells = List<Cell>(), from = 0
+  for piece in bar.pieces {
+    for _ in 0..piece.amount.boxes {
+      label: Text = if step.is_measured { "{step.box_size}" } else { "?" }
+      cells.push(Cell { from, to: from + step.box_size, fate: piece.fate, is_box: true, label })
+      from += step.box_size
+    }
+
+    animals = piece.amount.animals
+    if animals == 0 { continue }
+    cells.push(Cell {
+      from,
+      to: from + animals,
+      fate: piece.fate,
+      is_box: false,
+      label: "{animals}",
+    })
+
+    from += animals
+  }
+
+  cells
+}
+
+fn length(bar: Bar, step: Step) -> Int {
+  bar.pieces.sum(piece => piece.amount.value(step.box_size))
+}
+
+// Draws the bars one below the other, and moves down past them.
+pub fn draw(edit sheet: Page, left: Int, step: Step) {
+  longest = step.bars.map(bar => length(bar, step)).max() else panic("every step has a bar")
+  for bar in step.bars {
+    caption = Font { size: 11, color: pictures.color(bar.hand), is_bold: true }
+    sheet.write(left, sheet.y + 10, "{bar.label}: {step.in_words(bar.total())}", caption)
+    sheet.y += 14
+    draw_bar(edit sheet, left, bar, step, longest)
+  }
+}
+
+fn draw_bar(edit sheet: Page, left: Int, bar: Bar, step: Step, longest: Int) {
+  top = sheet.y
+  sheet.y += bar_height + 5
+  if length(bar, step) == 0 {
+    sheet.write(left, top + 14, "(no bar, since the herd is empty)", Font {
+      size: 11,
+      color: page.faint_ink,
+    })
+
+    return
+  }
+
+  var free_below = left  // Where the next number that's too wide for its cell can start.
+  for cell in cells(bar, step) {
+    (x, end) = (left + cell.from * width / longest, left + cell.to * width / longest)
+    draw_cell(
+      edit sheet,
+      x,
+      top,
+      end - x,
+      fill(cell.fate, pictures.tint(bar.hand)),
+      cell.fate,
+      cell.is_box,
+    )
+
+    needed = digits.measure(cell.label)
+    if needed + 1 <= end - x {
+      sheet.write((x + end) / 2, top + 14, cell.label, digits)
+    } else if not cell.is_box {
+      center = max((x + end) / 2, free_below + needed / 2)
+      sheet.write(center, top + bar_height + 11, cell.label, digits)
+      free_below = center + needed / 2 + 4
+      sheet.y = top + bar_height + 13
+    }
+  }
+
+  // A heavier line parts the pieces, since one piece may have many cells.
+  var from = 0
+  for piece in bar.pieces[..bar.pieces.size - 1] {
+    from += piece.amount.value(step.box_size)
+    x = left + from * width / longest
+    sheet.add("<path d='M{x} {top - 2}v{bar_height + 4}' stroke='{page.ink}' stroke-width='2'/>\n")
+  }
+}
+
+fn fill(fate: Fate, tint: Str) -> Str {
+  match fate {
+    :stays => tint
+    :put_back => put_back_color
+    :taken_off => "white"
+  }
+}
+
+fn draw_cell(edit sheet: Page, x: Int, y: Int, size: Int, color: Str, fate: Fate, is_box: Bool) {
+  dashes = if fate == :taken_off { "3 2" } else { "none" }
+  sheet.add("""
+    <rect x="{x}" y="{y}" width="{size}" height="{bar_height}" fill="{color}" stroke="{page.ink}" stroke-width="0.8" stroke-dasharray="{dashes}"/>
+
+    """)
+  if is_box {
+    sheet.add("<rect x='{x}' y='{y}' width='{size}' height='{bar_height}' fill='url(#stripes)'/>\n")
+  }
+}
+
+// Says what each kind of cell means.
+pub fn draw_legend(edit sheet: Page, has_boxes: Bool) {
+  var entries: List<(Fate, Bool, Text)> = [
+    (:stays, false, "stays in the herd"),
+    (:put_back, false, "is put back"),
+    (:taken_off, false, "is taken off"),
+  ]
+  if has_boxes {
+    entries.push((:stays, true, "equal boxes or units, not known at first"))
+  }
+
+  font = Font { size: 12, color: page.faint_ink }
+  var x = page.margin
+  for (fate, is_box, meaning) in entries {
+    draw_cell(edit sheet, x, sheet.y, 24, fill(fate, pictures.tint(0)), fate, is_box)
+    sheet.write(x + 30, sheet.y + 14, meaning, font)
+    x += font.measure(meaning) + 48
+  }
+
+  sheet.y += bar_height
+}

@@ -1,0 +1,74 @@
+// The teacher's page: the answer, each step beside its bars, and a table to check it by.
+import ./diagram
+import ./key { Key, Step }
+import ./page { Box, Font, Page, content_width, margin }
+
+const heading = Font { size: 14, is_bold: true }
+const column_width = 78
+const body = Font { size: 13 }
+
+pub fn draw(answers: Key, title: Str, footer: Str) -> Text {
+  full_title = "Key: {title}"
+  var sheet = Page.new()
+  sheet.add(diagram.stripes)
+  sheet.paragraph(margin, content_width, full_title, Font { size: 24, is_bold: true })
+  draw_answer(edit sheet, answers.answer)
+
+  has_boxes = answers.steps.any(step => step.bars.any(bar => bar.total().boxes > 0))
+  diagram.draw_legend(edit sheet, has_boxes)
+  sheet.y += 10
+  for step in answers.steps { draw_step(edit sheet, step) }
+  draw_check(edit sheet, answers.check)
+  sheet.finish(full_title, footer)
+}
+
+fn draw_answer(edit sheet: Page, answer: Str) {
+  (font, room) = (Font { size: 15, is_bold: true }, content_width - 24)
+  height = font.wrap(answer, room).size * font.line_height() + 16
+  sheet.y += 4
+  sheet.panel(Box { x: margin, y: sheet.y, width: content_width, height }, page.sand)
+  sheet.y += 8
+  sheet.paragraph(margin + 12, room, answer, font)
+  sheet.y += 18
+}
+
+fn draw_step(edit sheet: Page, step: Step) {
+  sheet.line(margin, page.right, sheet.y)
+  top = sheet.y + 5
+  sheet.y = top
+  diagram.draw(edit sheet, page.right - diagram.width, step)
+  below_bars = sheet.y
+
+  room = content_width - diagram.width - 12
+  sheet.y = top
+  sheet.paragraph(margin, room, step.heading, heading)
+  sheet.paragraph(margin, room, step.recap, Font {
+    size: 11,
+    color: page.faint_ink,
+    is_italic: true,
+  })
+
+  for line in step.lines { sheet.paragraph(margin, room, line, body) }
+  sheet.y = max(sheet.y + 5, below_bars + 2)
+}
+
+fn draw_check(edit sheet: Page, rows: [List<Text>]) {
+  sheet.line(margin, page.right, sheet.y)
+  sheet.y += 5
+  sheet.paragraph(margin, content_width, key.check_heading, heading)
+
+  for at, row in rows {
+    if at % 2 == 0 {
+      sheet.panel(Box { x: margin, y: sheet.y, width: content_width, height: 17 }, page.sand)
+    }
+
+    font = Font { size: 12, is_bold: at == 0 }
+    sheet.write(margin + 8, sheet.y + 13, row[0], font)
+    for column in 1..row.size {
+      x = margin + 30 + column * column_width
+      sheet.write(x, sheet.y + 13, row[column], Font { ..font, anchor: :middle })
+    }
+
+    sheet.y += 17
+  }
+}

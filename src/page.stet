@@ -1,0 +1,129 @@
+// An SVG page that's filled from top to bottom. It's A4 at 96 dots to the inch, and what's on it is
+// shrunk if it wouldn't fit.
+import markup
+
+pub const width = 794
+pub const a4_height = 1123
+pub const margin = 52
+pub const right = width - margin
+pub const content_width = right - margin
+pub const footer_height = 56
+
+pub const ink: Str = "#33281e"
+pub const faint_ink: Str = "#7a6c5d"
+pub const rule_color: Str = "#ddd2c0"
+pub const sand: Str = "#fbf3e2"
+
+pub type Anchor = start | middle | end
+
+pub data Font {
+  size: Int,
+  color: Str = ink,
+  is_bold: Bool = false,
+  is_italic: Bool = false,
+  anchor: Anchor = :start,
+}
+
+pub fn Font.line_height(self) -> Int { @size * 14 / 10 }
+
+// Estimates how wide a text is. The viewer chooses the typeface, so this errs on the wide side.
+pub fn Font.measure(self, text: Str) -> Int {
+  var hundredths = 0
+  for char in text.chars {
+    hundredths += match char {
+      ' ' | 'i' | 'j' | 'l' | 'f' | 't' | '.' | ',' | ':' | '\'' => 29
+      'r' | '(' | ')' => 35
+      'm' | 'w' | 'M' | 'W' => 88
+      'A'..='Z' => 72
+      else => 58
+    }
+  }
+
+  (hundredths * @size * (if @is_bold { 110 } else { 100 })).ceil_div(100 * 100)
+}
+
+// Breaks a text into lines at its spaces. A word that's too wide gets a line to itself.
+pub fn Font.wrap(self, text: Str, room: Int) -> List<Text> {
+  var lines = List<Text>(), line = ""
+  for word in text.words() {
+    if line.is_empty() {
+      line = word
+    } else if @measure("{line} {word}") <= room {
+      line.add(" {word}")
+    } else {
+      lines.push(replace(edit line, word))
+    }
+  }
+
+  if not line.is_empty() { lines.push(line) }
+  lines
+}
+
+// `y` is where the next thing goes.
+pub type Page { shapes: List<Html>, pub y: Int }
+
+pub fn Page.new() -> Page { Page { shapes: [], y: margin } }
+pub fn Page.add(edit self, take shape: Html) { @shapes.push(shape) }
+
+pub fn Page.write(edit self, x: Int, baseline: Int, text: Str, font: Font) {
+  weight = if font.is_bold { "bold" } else { "normal" }
+  style = if font.is_italic { "italic" } else { "normal" }
+  @add("""
+    <text x="{x}" y="{baseline}" font-size="{font.size}" fill="{font.color}" font-weight="{weight}" font-style="{style}" text-anchor="{font.anchor.name}">{text}</text>
+
+    """)
+}
+
+// Writes a text in as many lines as it needs, and moves down past them.
+pub fn Page.paragraph(edit self, x: Int, room: Int, text: Str, font: Font) {
+  for line in font.wrap(text, room) {
+    @write(x, @y + font.size, line, font)
+    @y += font.line_height()
+  }
+}
+
+pub data Box { x: Int, y: Int, width: Int, height: Int }
+
+pub fn Page.panel(edit self, box: Box, fill: Str, stroke: Str = "none") {
+  @add("""
+    <rect x="{box.x}" y="{box.y}" width="{box.width}" height="{box.height}" rx="8" fill="{fill}" stroke="{stroke}"/>
+
+    """)
+}
+
+pub fn Page.line(edit self, from_x: Int, to_x: Int, y: Int, color: Str = rule_color) {
+  @add("<path d='M{from_x} {y}H{to_x}' stroke='{color}'/>\n")
+}
+
+// Adds the footer, and returns the SVG file.
+pub fn Page.finish(take self, title: Str, footer: Str) -> Text {
+  height = max(a4_height, @y + footer_height)
+  @write(right, height - 30, footer, Font { size: 10, color: faint_ink, anchor: :end })
+
+  // The view keeps the paper's shape, so a long page gets wider margins.
+  view_width = (width * height).ceil_div(a4_height)
+  left = (width - view_width) / 2
+  document: Html = """
+    <svg xmlns="http://www.w3.org/2000/svg" width="{width}" height="{a4_height}" viewBox="{left} 0 {view_width} {height}" font-family="Helvetica, Arial, 'Liberation Sans', sans-serif">
+    <title>{title}</title>
+    <rect x="{left}" width="{view_width}" height="{height}" fill="white"/>
+    {@shapes}</svg>
+
+    """
+  document.xml()
+}
+
+test "wrapping keeps every word, and each line fits" (sizes: List<u8>) {
+  text = sizes.map(size => "x".repeat(size % 12 + 1)).join(" ")
+  font = Font { size: 16 }
+  lines = font.wrap(text, 120)
+  expect lines.join(" ") == text
+  expect lines.all(line => font.measure(line) <= 120)
+}
+
+test "a page that's too long is shrunk onto A4" {
+  var page = Page.new()
+  expect page.finish("", "").contains("viewBox=\"0 0 794 1123\"")
+  page.y = 2190
+  expect page.finish("", "").contains("height=\"1123\" viewBox=\"-397 0 1588 2246\"")
+}
