@@ -4,7 +4,8 @@ import ./key { Bar, Fate, Step }
 import ./page { Font, Page }
 import ./pictures
 
-pub const width = 360
+pub const width = 330
+const fewest_across = 15  // Keeps a herd of one from filling the width.
 const bar_height = 20
 const put_back_color: Str = "#ffe08a"
 const digits = Font { size: 11, anchor: :middle }
@@ -47,18 +48,24 @@ fn length(bar: Bar, step: Step) -> Int {
   bar.pieces.sum(piece => piece.amount.value(step.box_size))
 }
 
+// How many animals the diagram's width stands for.
+fn animals_across(step: Step) -> Int {
+  longest = step.bars.map(bar => length(bar, step)).max() else panic("every step has a bar")
+  max(longest, fewest_across)
+}
+
 // Draws the bars one below the other, and moves down past them.
 pub fn draw(edit sheet: Page, left: Int, step: Step) {
-  longest = step.bars.map(bar => length(bar, step)).max() else panic("every step has a bar")
   for bar in step.bars {
     caption = Font { size: 11, color: pictures.color(bar.hand), is_bold: true }
     sheet.write(left, sheet.y + 10, "{bar.label}: {step.in_words(bar.total())}", caption)
     sheet.y += 14
-    draw_bar(edit sheet, left, bar, step, longest)
+    draw_bar(edit sheet, left, bar, step)
   }
 }
 
-fn draw_bar(edit sheet: Page, left: Int, bar: Bar, step: Step, longest: Int) {
+fn draw_bar(edit sheet: Page, left: Int, bar: Bar, step: Step) {
+  across = animals_across(step)
   top = sheet.y
   sheet.y += bar_height + 5
   if length(bar, step) == 0 {
@@ -72,16 +79,8 @@ fn draw_bar(edit sheet: Page, left: Int, bar: Bar, step: Step, longest: Int) {
 
   var free_below = left  // Where the next number that's too wide for its cell can start.
   for cell in cells(bar, step) {
-    (x, end) = (left + cell.from * width / longest, left + cell.to * width / longest)
-    draw_cell(
-      edit sheet,
-      x,
-      top,
-      end - x,
-      fill(cell.fate, pictures.tint(bar.hand)),
-      cell.fate,
-      cell.is_box,
-    )
+    (x, end) = (left + cell.from * width / across, left + cell.to * width / across)
+    draw_cell(edit sheet, x, top, end - x, pictures.tint(bar.hand), cell.fate, cell.is_box)
 
     needed = digits.measure(cell.label)
     if needed + 1 <= end - x {
@@ -98,7 +97,7 @@ fn draw_bar(edit sheet: Page, left: Int, bar: Bar, step: Step, longest: Int) {
   var from = 0
   for piece in bar.pieces[..bar.pieces.size - 1] {
     from += piece.amount.value(step.box_size)
-    x = left + from * width / longest
+    x = left + from * width / across
     sheet.add("<path d='M{x} {top - 2}v{bar_height + 4}' stroke='{page.ink}' stroke-width='2'/>\n")
   }
 }
@@ -111,10 +110,10 @@ fn fill(fate: Fate, tint: Str) -> Str {
   }
 }
 
-fn draw_cell(edit sheet: Page, x: Int, y: Int, size: Int, color: Str, fate: Fate, is_box: Bool) {
+fn draw_cell(edit sheet: Page, x: Int, y: Int, size: Int, tint: Str, fate: Fate, is_box: Bool) {
   dashes = if fate == :taken_off { "3 2" } else { "none" }
   sheet.add("""
-    <rect x="{x}" y="{y}" width="{size}" height="{bar_height}" fill="{color}" stroke="{page.ink}" stroke-width="0.8" stroke-dasharray="{dashes}"/>
+    <rect x="{x}" y="{y}" width="{size}" height="{bar_height}" fill="{fill(fate, tint)}" stroke="{page.ink}" stroke-width="0.8" stroke-dasharray="{dashes}"/>
 
     """)
   if is_box {
@@ -136,7 +135,7 @@ pub fn draw_legend(edit sheet: Page, has_boxes: Bool) {
   font = Font { size: 12, color: page.faint_ink }
   var x = page.margin
   for (fate, is_box, meaning) in entries {
-    draw_cell(edit sheet, x, sheet.y, 24, fill(fate, pictures.tint(0)), fate, is_box)
+    draw_cell(edit sheet, x, sheet.y, 24, pictures.tint(0), fate, is_box)
     sheet.write(x + 30, sheet.y + 14, meaning, font)
     x += font.measure(meaning) + 48
   }

@@ -17,10 +17,9 @@ test "a bar's cells are its boxes and its animals, end to end" {
 
 test "every cell is wide enough to see" (level: Level, seed: u32) {
   for step in key.explain(maker.make(level, seed), people()).steps {
-    longest = step.bars.map(bar => length(bar, step)).max() else 0
     for bar in step.bars {
       expect bar.pieces.all(piece => piece.amount.can_be_drawn())
-      expect cells(bar, step).all(cell => (cell.to - cell.from) * width / longest >= 4)
+      expect cells(bar, step).all(cell => (cell.to - cell.from) * width / animals_across(step) >= 4)
     }
   }
 }

@@ -34,20 +34,21 @@ fn draw_answer(edit sheet: Page, answer: Str) {
 
 fn draw_step(edit sheet: Page, step: Step) {
   sheet.line(margin, page.right, sheet.y)
-  top = sheet.y + 5
+  sheet.write(margin, sheet.y + 19, step.heading, heading)
+  sheet.y += 8
+  indent = heading.measure(step.heading) + 6
+  recap = Font { size: 11, color: page.faint_ink, is_italic: true }
+  top = sheet.y
+    + recap.line_height() * max(1, recap.wrap(step.recap, content_width - indent).size)
+    + 3
+  sheet.paragraph(margin + indent, content_width - indent, step.recap, recap)
+
   sheet.y = top
   diagram.draw(edit sheet, page.right - diagram.width, step)
   below_bars = sheet.y
 
-  room = content_width - diagram.width - 12
+  room = content_width - diagram.width - 4
   sheet.y = top
-  sheet.paragraph(margin, room, step.heading, heading)
-  sheet.paragraph(margin, room, step.recap, Font {
-    size: 11,
-    color: page.faint_ink,
-    is_italic: true,
-  })
-
   for line in step.lines { sheet.paragraph(margin, room, line, body) }
   sheet.y = max(sheet.y + 5, below_bars + 2)
 }
