@@ -223,7 +223,7 @@ fn finding_the_end(riddle: Riddle, cast: Cast) -> Step {
   if is_told { return step }
 
   yardstick = cast.name(ending.yardstick)
-  step.lines.push("Call {yardstick}'s herd 1 unit. Then {wording.listed(in_units)}.")
+  step.lines.push("Call {yardstick}'s herd 1 unit. {wording.listed(in_units)}.")
   counted: Text = if ending.measure is :has(who, _) {
     "{cast.name(who)} has"
   } else {

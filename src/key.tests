@@ -61,7 +61,7 @@ test "every herd that an event changes gets a bar of its size before the event" 
 test "the final herds are worked out in units" {
   told: List<Fact> = [:compared(Comparison { who: 1, other: 0, more: 9 }), :together(19)]
   expect finding_the_end(example([double(0, 1)], told, [12, 7, 0, 0, 0, 0]), people()).lines == [
-    "Call Amira's herd 1 unit. Then Bashir has 1 unit + 9.",
+    "Call Amira's herd 1 unit. Bashir has 1 unit + 9.",
     "Together they have 2 units + 9, which is 19.",
     "So 1 unit is (19 − 9) ÷ 2 = 5.",
     "At the end, Amira has 5 and Bashir has 14.",

@@ -64,14 +64,16 @@ fn search(events: [Event], herders: Herders, level: Level, edit rng: Rng) -> Lis
   best
 }
 
-// Whether no herd grows too large to draw or shrinks to almost nothing, and no share is a token.
-// A lone herder may end with none, as in the riddle of the 17 camels.
+// Whether no herd grows too large to draw or shrinks to almost nothing, no events cancel out, and
+// no share is a token. A lone herder may end with none, as in the riddle of the 17 camels.
 fn is_pleasant(events: [Event], stages: [Stage], herders: Herders, level: Level) -> Bool {
   for at, stage in stages {
-    fewest = if herders > 1 { 2 } else if at < events.size { 1 } else { 0 }
+    fewest = if herders > 1 { 4 } else if at < events.size { 1 } else { 0 }
     if stage.herds[..herders].any(herd => herd < fewest or herd > level.largest_herd) {
       return false
     }
+
+    if stages[..at].has(stage) { return false }
   }
 
   for at, event in events {

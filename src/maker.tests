@@ -1,4 +1,4 @@
-import ./examples
+import ./examples { double }
 
 test "a seed always gives the same riddle, and the next seed another" (level: Level, seed: u16) {
   expect make(level, seed).puzzle == make(level, seed).puzzle
@@ -44,4 +44,12 @@ test "the search finds the 17 camels" {
   var rng = random.new(each(0..5))
   stages = search(examples.seventeen_camels(), 1, :easy, edit rng) else panic("there's an answer")
   expect stages[0].herds[0] is 17 | 35
+}
+
+test "a story is passed over if its events cancel out, or a herd almost vanishes" {
+  events = [double(0, 1), double(1, 0)]
+  for (first, second, is_kept) in [(16, 8, false), (11, 8, false), (13, 8, true)] {
+    stages = story.play(events, [first, second, 0, 0, 0, 0]) else panic("it can be played")
+    expect is_pleasant(events, stages, 2, :easy) == is_kept
+  }
 }
