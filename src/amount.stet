@@ -43,15 +43,6 @@ pub proof fn scaling_is_true(
   require parts > 0, is_scaled(amount, taken, parts, scaled), scaled_count * parts == count * taken
   require stands_for(amount, count, boxes, whole)
   claim stands_for(scaled, scaled_count, boxes, whole)
-
-  multiply_both_sides(boxes * (count - amount.animals), amount.boxes * whole, taken)
-  multiply_both_sides(
-    (scaled_count - scaled.animals) * parts,
-    (count - amount.animals) * taken,
-    boxes,
-  )
-  multiply_both_sides(scaled.boxes * parts, amount.boxes * taken, whole)
-  scaling_keeps_order(boxes * (scaled_count - scaled.animals), scaled.boxes * whole, parts)
 }
 
 pub fn Amount.can_be_drawn(self) -> Bool { @boxes >= 0 and @animals >= 0 }

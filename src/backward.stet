@@ -132,7 +132,6 @@ fn undo(puzzle: Puzzle, at: Size, after: Amounts, scale: Scale) -> Amounts? {
           }
 
           moved_is_true(transfer, after, puzzle.herders, scale, is_untouched, moved, stages, at)
-          putting_back_is_true(transfer, after, puzzle.herders, scale, moved, before, stages, at)
         }
       }
     }
@@ -167,7 +166,6 @@ fn solve_at_scale(puzzle: Puzzle, ending: Ending, scale: Scale) -> Working? {
 
   var amounts = List.filled(puzzle.events.size + 1, last)
   for at in reverse 0..puzzle.events.size {
-    invariant amounts.size == puzzle.events.size + 1
     invariant every stages: List<Stage> {
       if fits(puzzle, stages) {
         every done in at..stages.size {

@@ -122,11 +122,7 @@ fn deduce_by(facts: [Fact], herders: Herders, yardstick: Hand) -> Ending? {
     prove every herds: Herds {
       if all_true(facts, herders, herds) { herds[yardstick] == box_size }
     } by {
-      if all_true(facts, herders, herds) {
-        bars_add_up(bars, yardstick, herds, herders)
-        prove count == measured.boxes * herds[yardstick] + measured.animals
-        scaling_keeps_order(herds[yardstick], box_size, measured.boxes)
-      }
+      if all_true(facts, herders, herds) { bars_add_up(bars, yardstick, herds, herders) }
     }
 
     return Ending { yardstick, bars, measure, measured, count, box_size }

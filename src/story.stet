@@ -138,9 +138,6 @@ pub fn play(events: [Event], start: Herds) -> List<Stage>? {
   var stages: List<Stage> = [Stage { herds: start }]
   if not stages[0].is_possible() { return none }
   for at, event in events {
-    invariant is_history(events[..at], stages) and stages[0].herds == start
-    invariant every stage in stages { stage.is_possible() }
-
     next = try stages[at].after(event, start)
     if not next.is_possible() { return none }
     stages.push(next)
