@@ -13,3 +13,18 @@
 4. The story and its final facts allow exactly one starting herd for each herder.
 5. Each fraction says plainly whether it's of the original herd or of what remains.
 6. The key undoes the events one at a time, last to first, and all of its numbers are true.
+
+## Other rules
+- "What remains" is all that's in the herd at that moment, including animals that it has received.
+  A share of a herd that nothing has touched yet is called a share of the original herd.
+- Visitors arrive with no animals and never give any. A total at the end counts only the herders.
+- A loan is of one or two animals, and is only made when the next division needs it.
+- A riddle reveals one final fact for each herder. On the easy level, or with one herder, they're
+  plain counts. Otherwise at least one final herd has to be worked out.
+- A herder starts with at least 6 animals, and never has more than 40, 60 or 72, by level.
+- In the key, a share of the original herd that can't be undone with plain numbers is drawn as equal
+  boxes, at most 24 to the herd, and they're measured last. No box or animal is ever cut.
+- A key that's too long for its page is shrunk to fit.
+- The animal that's chosen doesn't change the people or the numbers.
+- `--out` and `--key` replace existing files. If they name the same file, it gets the story, and the
+  command fails.
