@@ -1,4 +1,5 @@
 import ./amount { Amount }
+import ./drawing { Shape }
 import ./examples { people }
 import ./key { Piece }
 import ./maker
@@ -22,4 +23,165 @@ test "every cell is wide enough to see" (level: Level, seed: u32) {
       expect cells(bar, step).all(cell => (cell.to - cell.from) * width / animals_across(step) >= 4)
     }
   }
+}
+
+// A cell as a reader sees it. Its fate is what the legend says of a cell that looks like that.
+data Seen { left: Int, right: Int, fate: Fate, is_striped: Bool, number: Text = "" }
+
+// A bar as a reader sees it. `dividers` are where the heavy lines cross it.
+data SeenBar { caption: Text, cells: List<Seen>, dividers: List<Int> }
+
+const left_edge = 400
+
+fn shapes_drawn(paint: fn(edit Page)) -> List<Shape> {
+  var sheet = Page.new()
+  paint(edit sheet)
+  shapes = drawing.shapes_of(sheet.finish("", ""))
+  copy shapes[3..shapes.size - 1]  // Without the document, its title, the paper and the footer.
+}
+
+fn is_outline(shape: Shape) -> Bool { shape.tag == "rect" and shape.get("stroke") != "" }
+fn is_stripes(shape: Shape) -> Bool { shape.get("fill") == "url(#stripes)" }
+fn look(outline: Shape) -> Text { "{outline.get("fill")} {outline.get("stroke-dasharray")}" }
+
+// Looks a cell up in the legend, whose sample of what stays has the first herder's tint.
+fn fate_in_legend(outline: Shape, hand: Int) -> Fate {
+  wanted = look(outline).replace(pictures.tint(hand), pictures.tint(0))
+  legend = drawing.sections(shapes_drawn(sheet => draw_legend(edit sheet, false)), is_outline)
+  [entry] = legend.filter(entry => look(entry[0]) == wanted) else panic("one entry looks like it")
+  match entry[1].text[..] {
+    "stays in the herd" => :stays
+    "is put back" => :put_back
+    "is taken off" => :taken_off
+    else => panic("the legend says what happens to a cell")
+  }
+}
+
+fn read_bar(shapes: [Shape], hand: Int) -> SeenBar {
+  var seen = List<Seen>()
+  for outline in shapes.filter(is_outline) {
+    place = ["x", "y", "width", "height"].map(name => outline.number(name))
+    is_striped = shapes.any(shape => {
+      is_stripes(shape) and ["x", "y", "width", "height"].map(name => shape.number(name)) == place
+    })
+
+    (left, right) = (place[0], place[0] + place[2])
+    var cell = Seen { left, right, fate: fate_in_legend(outline, hand), is_striped }
+
+    // A cell's number is in it or just below it.
+    for shape in shapes[1..] {
+      if shape.tag != "text" or not (left < shape.number("x") < right) { continue }
+      if place[1] < shape.number("y") <= place[1] + place[3] + 12 { cell.number.add(shape.text) }
+    }
+
+    seen.push(cell)
+  }
+
+  dividers = shapes.filter(shape => shape.tag == "path").map(line => line.numbers("d")[0])
+  SeenBar { caption: shapes[0].text, cells: seen, dividers }
+}
+
+fn read_bars(step: Step) -> List<SeenBar> {
+  shapes = shapes_drawn(sheet => draw(edit sheet, left_edge, step))
+  runs = drawing.sections(shapes, shape => shape.get("font-weight") == "bold")
+  List.filled_by(runs.size, at => read_bar(runs[at], step.bars[at].hand))
+}
+
+fn Seen.summary(self) -> Text {
+  "{@left - left_edge}-{@right - left_edge} {@number} {@fate}{if @is_striped { " box" } else { "" }}"
+}
+
+test "bars are drawn to one scale, and each cell shows what it holds" {
+  is_measured = each(false, true)
+  longer: List<Piece> = [
+    Piece { amount: Amount { boxes: 2, animals: 3 } },
+    Piece { amount: Amount { boxes: 1, animals: 12 }, fate: :put_back },
+  ]
+  shorter: List<Piece> = [
+    Piece { amount: Amount { animals: 7 } },
+    Piece { amount: Amount { animals: 4 }, fate: :taken_off },
+  ]
+  bars: List<Bar> = [
+    Bar { hand: 0, label: "Amira", pieces: longer },
+    Bar { hand: 1, label: "Bashir", pieces: shorter },
+  ]
+
+  // The longer bar has 33 animals, so each is 10 wide.
+  seen = read_bars(Step { heading: "", lines: [], bars, box_size: 6, is_measured })
+  box = if is_measured { "6" } else { "?" }
+  expect seen.map(bar => bar.caption) == ["Amira: 3 boxes + 15", "Bashir: 7"]
+  expect seen[0].cells.map(cell => cell.summary()) == [
+    "0-60 {box} stays box",
+    "60-120 {box} stays box",
+    "120-150 3 stays",
+    "150-210 {box} put_back box",
+    "210-330 12 put_back",
+  ]
+  expect seen[1].cells.map(cell => cell.summary()) == ["0-70 7 stays", "70-110 4 taken_off"]
+  expect seen.map(bar => bar.dividers) == [[left_edge + 150], [left_edge + 70]]
+}
+
+test "a number that's too wide for its cell goes below it, clear of its neighbor" {
+  pieces = [64, 1, 1].map(animals => Piece { amount: Amount { animals } })
+  bars: List<Bar> = [Bar { hand: 0, label: "Amira", pieces }, Bar { hand: 1, label: "", pieces }]
+  step = Step { heading: "", lines: [], bars, box_size: 1 }
+  texts = shapes_drawn(sheet => draw(edit sheet, 0, step)).filter(shape => shape.tag == "text")
+  [_, inside, first, second, next_caption, ..] = texts else panic("each cell has a number")
+  expect [inside.text, first.text, second.text] == ["64", "1", "1"]
+  expect first.number("y") == second.number("y") >= inside.number("y") + 17
+  expect 320 < first.number("x") < 325 and second.number("x") >= first.number("x") + 9
+  expect next_caption.number("y") >= first.number("y") + 11
+}
+
+test "an empty herd has no cells, and says so" {
+  bar = Bar { hand: 0, label: "Amira", pieces: [Piece { amount: Amount {} }] }
+  step = Step { heading: "", lines: [], bars: [bar], box_size: 1 }
+  expect shapes_drawn(sheet => draw(edit sheet, 0, step)).map(shape => shape.text)
+    == ["Amira: 0", "(no bar, since the herd is empty)"]
+}
+
+// Whether `drawn` is as long as `animals` should be, to the nearest dot, if `across` fill 330 dots.
+fn is_to_scale(drawn: Int, animals: Int, across: Int) -> Bool {
+  (drawn * across - animals * 330).abs() < across
+}
+
+test "every bar of a key is drawn as its pieces say" (level: Level, seed: u32) {
+  for step in key.explain(maker.make(level, seed), people()).steps {
+    seen = read_bars(step)
+    expect seen.size == step.bars.size
+
+    lengths = step.bars.map(bar => bar.pieces.sum(piece => piece.amount.value(step.box_size)))
+    across = max(lengths.max() else 0, 15)
+    for at, bar in step.bars {
+      var next = 0, edge = left_edge, piece_ends = List<Int>()
+      for piece in bar.pieces {
+        var holdings = List.filled(piece.amount.boxes, step.box_size)
+        if piece.amount.animals > 0 { holdings.push(piece.amount.animals) }
+        for index, holds in holdings {
+          cell = seen[at].cells[next]
+          expect cell.left == edge and is_to_scale(cell.right - cell.left, holds, across)
+          expect cell.fate == piece.fate and cell.is_striped == (index < piece.amount.boxes)
+
+          // Only a box that's too narrow for any mark may be left blank.
+          shown: Text = if cell.is_striped and not step.is_measured { "?" } else { "{holds}" }
+          may_be_blank = cell.is_striped and cell.right - cell.left < 8
+          expect cell.number == shown or (may_be_blank and cell.number == "")
+          next += 1
+          edge = cell.right
+        }
+
+        piece_ends.push(edge)
+      }
+
+      expect seen[at].cells.size == next
+      expect seen[at].dividers == piece_ends[..piece_ends.size - 1]
+    }
+  }
+}
+
+test "the legend explains the stripes only if there are boxes" {
+  has_boxes = each(false, true)
+  legend = drawing.sections(shapes_drawn(sheet => draw_legend(edit sheet, has_boxes)), is_outline)
+  striped = legend.filter(entry => entry.any(is_stripes)).map(entry => entry[2].text)
+  expect striped == if has_boxes { ["equal boxes or units, not known at first"] } else { [] }
 }

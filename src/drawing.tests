@@ -1,0 +1,68 @@
+// Reads a finished SVG page back, so that tests can look at what's drawn and where.
+
+// One element. `text` is what it holds, if it's a line of text.
+pub data Shape { tag: Text, attributes: Map<Text, Text>, text: Text }
+
+// Every element of a page, in the order that they're drawn.
+pub fn shapes_of(svg: Str) -> List<Shape> {
+  var shapes = List<Shape>()
+  for element in svg.split('<') {
+    if element.is_empty() or element.starts_with("/") { continue }
+    (opening, some(text)) = element.cut('>') else panic("every tag is closed")
+    (tag, rest) = opening.cut(' ')
+    shapes.push(Shape {
+      tag,
+      attributes: attributes_of(rest else ""),
+      text: text.trim().replace("&#39;", "'").replace("&quot;", "\""),
+    })
+  }
+
+  shapes
+}
+
+fn attributes_of(source: Str) -> Map<Text, Text> {
+  var attributes = Map<Text, Text>(), rest = source
+  while rest.cut('=') is (name, some(quoted)) {
+    (value, some(after)) = quoted[1..].cut_text(quoted[..1]) else panic("every quote is closed")
+    attributes[name.trim()] = value
+    rest = after
+  }
+
+  attributes
+}
+
+// An attribute's value, which is empty if it's left out.
+pub fn Shape.get(self, name: Str) -> Str {
+  if @attributes.get(name) is some(value) { value } else { "" }
+}
+
+pub fn Shape.number(self, name: Str) -> Int {
+  @get(name).to_int() else panic("{@tag} has a whole number for {name}")
+}
+
+// The whole numbers in an attribute such as a path's, without the letters between them.
+pub fn Shape.numbers(self, name: Str) -> List<Int> {
+  separators = ascii_set_where(c => not c.is_digit() and c != '-')
+  @get(name).split_in(separators).filter_map(word => word.to_int())
+}
+
+pub fn Shape.is_text(self, size: Int) -> Bool { @tag == "text" and @number("font-size") == size }
+
+// Splits the shapes into runs that each begin with a marker, and leaves out any before the first.
+pub fn sections(shapes: [Shape], is_marker: fn(Shape) -> Bool) -> List<List<Shape>> {
+  var runs = List<List<Shape>>()
+  for shape in shapes {
+    if is_marker(shape) { runs.push([]) }
+    if not runs.is_empty() { runs[runs.size - 1].push(shape) }
+  }
+
+  runs
+}
+
+test "a page is read back as its elements" {
+  [group, path, text] = shapes_of(`<g><path d='M3 -4v20'/><text x="7">Chen&#39;s</text></g>`)
+    else panic("there are three elements")
+  expect group.tag == "g" and group.get("x") == ""
+  expect path.numbers("d") == [3, -4, 20]
+  expect text.number("x") == 7 and text.text == "Chen's"
+}
