@@ -1,7 +1,9 @@
 import ./cast { Animal }
-import ./examples { people, share }
+import ./drawing { Shape }
+import ./examples { borrow, double, gift, people, repay, share }
 import ./maker
 import ./plot { Level }
+import ./story { Hand }
 
 test "the whole story is on one A4 page" (level: Level, seed: u32, animal: Animal) {
   puzzle = maker.make(level, seed).puzzle
@@ -25,4 +27,114 @@ test "a sketch says what its fraction is of" {
 
   words = examples.words_of(draw(puzzle, people(), "footer"))
   expect words.contains("1/2 of the original") and words.contains("2/3 of what remains and 2 more")
+}
+
+// An event's row as a reader sees it. A figure is its initial and its color, or else "trader".
+data Row { number: Text, sentence: Text, at_tail: Text, at_head: Text, captions: List<Text> }
+
+// The shapes whose text is at this size, on or between two lines across the page.
+fn texts_between(shapes: [Shape], size: Int, top: Int, bottom: Int) -> List<Shape> {
+  shapes.filter(shape => shape.is_text(size) and top < shape.number("y") <= bottom)
+}
+
+fn joined(lines: [Shape]) -> Text { lines.map(line => line.text).join(" ") }
+
+// Who stands within reach of the point.
+fn figure_near(shapes: [Shape], x: Int, y: Int) -> Text {
+  for at, shape in shapes {
+    [figure_x, feet] = shape.numbers("transform") else continue
+    if (figure_x - x).abs() > 20 or not (feet - 40 < y < feet) { continue }
+    mark = shapes.first_where(text => {
+      text.tag == "text" and text.number("x") == figure_x and (text.number("y") - feet).abs() <= 10
+    }) else panic("a figure has a mark")
+
+    return if mark.text == "trader" { "trader" } else { "{mark.text} {shapes[at + 1].get("fill")}" }
+  }
+
+  "nobody"
+}
+
+// Reads the rows from top to bottom. Each is found by its arrow, and goes by where things are
+// drawn, and not by their order in the file.
+fn read_rows(svg: Str) -> List<Row> {
+  shapes = drawing.shapes_of(svg)
+  arrows = shapes.filter(shape => shape.get("d").contains("H") and shape.get("fill") == "none")
+  arrows.sorted_by(arrow => arrow.numbers("d")[1]).map(arrow => {
+    [tail, y, head, back, _, forth, _, back_again, _] =
+      arrow.numbers("d") else panic("it's an arrow")
+
+    // The barbs meet at the head, and trail toward the tail.
+    if back + forth != 0 or back_again != back or back.sign() != (tail - head).sign() {
+      panic("an arrow points one way")
+    }
+
+    (top, bottom) = (y - 30, y + 30)
+    words = texts_between(shapes, 13, top, y) + texts_between(shapes, 11, y, bottom)
+    Row {
+      number: joined(texts_between(shapes, 15, top, bottom)),
+      sentence: joined(texts_between(shapes, 16, top, bottom)),
+      at_tail: figure_near(shapes, tail, y),
+      at_head: figure_near(shapes, head, y),
+      captions: words.filter(text => tail < text.number("x") < head).map(text => text.text),
+    }
+  })
+}
+
+fn figure_of(hand: Hand, chosen: Cast) -> Text { "{chosen.name(hand)[..1]} {pictures.color(hand)}" }
+
+test "each kind of event has its sketch" {
+  events: List<Event> = [
+    gift(1, 0, 3),
+    double(0, 1),
+    borrow(1, 2),
+    share(1, 2, (2, 5), :remaining, borrowed: 2),
+    repay(1, 2),
+    share(0, 3, (1, 8), :original, extra: 4),
+    share(0, 1, (3, 4), :remaining),
+  ]
+  rows = read_rows(draw(Puzzle { herders: 2, events, facts: [:has(0, 1)] }, people(), "footer"))
+  expect rows.map(row => "{row.at_tail[..1]} to {row.at_head[..1]}: {row.captions.join("|")}") == [
+    "B to A: 3 camels|a gift",
+    "A to B: as many again|doubles the herd",
+    "t to B: 2 camels|borrowed",
+    "B to C: 2/5 of what remains|counting the loan",
+    "B to t: 2 camels|returned",
+    "A to D: 1/8 of the original|and 4 more",
+    "A to B: 3/4 of what remains|",
+  ]
+}
+
+test "each arrow runs from the herd that shrinks to the one that grows, beside its sentence" (
+  level: Level,
+  seed: u32,
+) {
+  made = maker.make(level, seed)
+  chosen = cast.choose(seed, none)
+  rows = read_rows(draw(made.puzzle, chosen, "footer"))
+  expect rows.size == made.puzzle.events.size
+  for at, row in rows {
+    var giver: Text = "trader", receiver: Text = "trader"
+    for hand in 0..story.max_hands {
+      change = made.stages[at + 1].herds[hand] - made.stages[at].herds[hand]
+      if change < 0 { giver = figure_of(hand, chosen) }
+      if change > 0 { receiver = figure_of(hand, chosen) }
+    }
+
+    expect row.at_tail == giver and row.at_head == receiver
+    expect row.number == "{at + 1}"
+    expect row.sentence == wording.event_sentence(made.puzzle.events[at], chosen)
+  }
+}
+
+test "the banner names each figure, and only the herders get a blank to fill in" {
+  events: List<Event> = [gift(0, 2, 3), gift(1, 3, 2)]
+  svg = draw(Puzzle { herders: 2, events, facts: [:has(0, 1)] }, people(), "footer")
+  shapes = drawing.shapes_of(svg)
+  names = shapes.filter(shape => shape.is_text(12) and people().names.has(shape.text))
+  expect joined(names) == "Amira Bashir Chen Dalia"
+  for hand, name in names {
+    expect figure_near(shapes, name.number("x"), name.number("y") - 30) == figure_of(hand, people())
+  }
+
+  expect examples.words_of(svg).contains("each have at the start? Amira Bashir {wording.glossary}")
 }
