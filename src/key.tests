@@ -42,6 +42,17 @@ test "a share of the original herd is undone in boxes" {
   ]
 }
 
+test "the extra animals are added to a share that's undone in boxes" {
+  events: List<Event> = [gift(0, 1, 6), share(0, 2, (1, 3), :original, extra: 4)]
+  step = undoing(example(events, [:has(0, 6)], [24, 0, 0, 0, 0, 0]), people(), 1)
+  expect step.recap == "Chen takes one third of Amira's original herd, and then 4 more from Amira."
+  expect step.lines == [
+    "Draw Amira's original herd as 3 equal boxes.",
+    "Chen took one third, which is 1 box, and 4 more.",
+    "Amira had 6 + (1 box + 4) = 1 box + 10.",
+  ]
+}
+
 test "every herd that an event changes gets a bar of its size before the event" (
   level: Level,
   seed: u32,

@@ -8,18 +8,29 @@ import os
 import re
 import subprocess
 import sys
+from collections import namedtuple
 from fractions import Fraction
 from xml.etree import ElementTree
 
 NUMBERS = {"just": 1, "one": 1, "twice": 2, "two": 2, "three": 3, "four": 4, "five": 5}
+COUNTING = ["one", "two", "three", "four", "five", "six", "seven", "eight"]
 PARTS = {"half": 2, "third": 3, "quarter": 4, "fifth": 5, "sixth": 6, "eighth": 8, "ninth": 9}
 NAME = r"[A-Z][a-z]+"
+AMOUNT = r"\(?(?:\d+ (?:box|boxes|units?)(?: \+ \d+)?|\d+)\)?"
+SHARE = (r"(?P<to>\w+) takes (?P<top>\w+) (?P<part>\w+?)s? of "
+         r"((?P<original>\w+)'s original herd|what remains in (?P<remaining>\w+)'s herd)"
+         r"(?P<loan>, counting (?P<borrowed>the (?P<count>\d+ )?borrowed \w+))?"
+         r"(, and then (?P<extra>\d+) more from (?P<source>\w+))?\.")
+
+# A story as it was printed, and the stages that its only solution goes through.
+Story = namedtuple("Story", "herders events facts stages")
+Step = namedtuple("Step", "heading recap sentences")
 
 
 def texts(path):
-    """Returns each line of text on a page, with its font size."""
+    """Returns each line of text on a page, with its font size and style."""
     lines = ElementTree.parse(path).iter("{http://www.w3.org/2000/svg}text")
-    return [(line.text or "", int(line.get("font-size"))) for line in lines]
+    return [(line.text or "", int(line.get("font-size")), line.get("font-style")) for line in lines]
 
 
 def sentences(lines):
@@ -52,11 +63,7 @@ def transfer(event, start, herds, owed, one):
         return m[1], m[2], one * int(m[3])
     if m := re.fullmatch(r"(\w+) gives (\w+) as many \w+ as \2 already has, doubling \2's herd\.", event):
         return m[1], m[2], herds[m[2]]
-    m = re.fullmatch(
-        r"(?P<to>\w+) takes (?P<top>\w+) (?P<part>\w+?)s? of "
-        r"((?P<original>\w+)'s original herd|what remains in (?P<remaining>\w+)'s herd)"
-        r"(?P<loan>, counting the (?P<count>\d+ )?borrowed \w+)?"
-        r"(, and then (?P<extra>\d+) more from (?P<source>\w+))?\.", event)
+    m = re.fullmatch(SHARE, event)
     assert m, f"can't read: {event}"
     giver = m["original"] or m["remaining"]
     counted = int(m["count"] or 1) if m["loan"] else 0
@@ -102,54 +109,175 @@ def only_solution(herders, everyone, events, facts):
 
 
 def value(expression, box):
-    expression = re.sub(r"(\d+) box(es)?", rf"(\1 * {box})", expression)
+    expression = re.sub(r"(\d+) (box(es)?|units?)", rf"(\1 * {box})", expression)
     expression = expression.translate(str.maketrans("−×÷", "-*/"))
     assert re.fullmatch(r"[\d ()+*/-]+", expression), expression
     return eval(re.sub(r"\d+", r"Fraction(\g<0>)", expression))
 
 
-def check_key(key, herders, stages):
-    start = stages[0][0]
-    answer = next(text for text, size in key if size == 15)
-    assert re.findall(r"(\w+) had (\d+)", answer) == [(h, str(start[h])) for h in herders]
+def boxes_and_animals(amount):
+    return value(amount, 1) - value(amount, 0), value(amount, 0)
 
-    # Each heading is followed by the sentences of its step.
-    steps = []
-    for text, size in key:
-        if size == 14:
-            steps.append((text, []))
-        elif size == 13:
-            steps[-1][1].append(text)
 
-    prose = " ".join(line for _, lines in steps for line in lines)
+def listed(items):
+    return " and ".join(filter(None, [", ".join(items[:-1]), items[-1]]))
+
+
+def says(sentence, box, pattern, *numbers):
+    """Whether a sentence fits a pattern, with an amount that's worth the next number at each #."""
+    m = re.fullmatch(f"({AMOUNT})".join(map(re.escape, pattern.split("#"))), sentence)
+    return m is not None and [value(amount, box) for amount in m.groups()] == list(numbers)
+
+
+def check_sentences(step, box, truths):
+    """Each sum has to work out as it's written, and each sentence has to be one of the truths."""
+    for sentence in step.sentences:
+        if m := re.search(r"([(\d](?:[\d ()+−×÷]|box(?:es)?)*) = (.*)\.", sentence):
+            assert value(m[1], box) == value(m[2], box), sentence
+        else:
+            assert "=" not in sentence, sentence
+        assert any(says(sentence, box, *truth) for truth in truths), f"{step.heading}: {sentence}"
+
+
+def check_ending(step, story):
+    assert step.heading == "Start from the end" and step.recap == " ".join(story.facts)
+    if all(re.fullmatch(r"\w+ has (\d+ \w+|no \w+ left)\.", fact) for fact in story.facts):
+        assert not step.sentences
+        return
+
+    end = story.stages[-1][0]
+    yardstick = re.fullmatch(r"Call (\w+)'s herd 1 unit\.", step.sentences[0])[1]
+    others = [herder for herder in story.herders if herder != yardstick]
+    truths = [
+        (f"Call {yardstick}'s herd 1 unit.",),
+        (listed([f"{herder} has #" for herder in others]) + ".", *(end[herder] for herder in others)),
+        (f"At the end, {listed([f'{herder} has {end[herder]}' for herder in story.herders])}.",),
+    ]
+    assert step.sentences[-1].startswith("At the end")
+
+    # A unit may only be measured by a count that the story revealed.
+    counted, amount, count = re.fullmatch(rf"(.*?) ({AMOUNT}), which is (\d+)\.", step.sentences[2]).groups()
+    revealed = "Together, .* have" if counted == "Together they have" else counted
+    assert any(re.fullmatch(rf"{revealed} {count} \w+\.", fact) for fact in story.facts)
+    units, animals = boxes_and_animals(amount)
+    truths.append((f"{counted} #, which is {count}.", int(count)))
+    for way in [f"({count} − {animals}) ÷ {units}", f"{count} − {animals}", f"{count} ÷ {units}"]:
+        truths.append((f"So 1 unit is {way} = {end[yardstick]}.",))
+    check_sentences(step, end[yardstick], truths)
+
+
+def share_truths(share, story, before, after, box):
+    giver, extra = share["original"] or share["remaining"], int(share["extra"] or 0)
+    top, parts = NUMBERS[share["top"]], PARTS[share["part"]]
+    taken = before[giver] - after[giver] - extra
+    left, part = after[giver] + extra, taken / top
+    more = f", and {extra} more" if extra else ""
+    truths = [
+        (f"{share['to']} took # − # = #.", before[giver], after[giver], taken + extra),
+        (f"Put back the extra {extra}: # + {extra} = #.", after[giver], left),
+        (f"Put back the extra {extra}: #.", left),
+    ]
+
+    if share["original"] and box:
+        loan = f", counting {share['borrowed']}," if share["loan"] else ""
+        truths += [
+            (f"Draw {giver}'s original herd{loan} as {part * parts / box} equal boxes.",),
+            (f"{share['to']} took {share['top']} {share['part']}{'s' * (top > 1)}, which is #{more}.", taken),
+        ]
+
+    # Counting the parts that are left only works on a fraction of the herd as it stands.
+    if part * parts == before[giver]:
+        subject, kept = "That" if extra else f"What {giver} kept", parts - top
+        kept_parts = f"{COUNTING[kept - 1]} {share['part']}{'s' * (kept > 1)}"
+        truths += [
+            (f"{subject} is {kept_parts} of the herd.",),
+            (f"{subject} is {kept_parts}, so one {share['part']} is # ÷ {kept} = #.", left, part),
+            (f"{giver} had {parts} × # = #.", part, before[giver]),
+        ]
+    return truths
+
+
+def check_undoing(step, number, story, box):
+    """Returns what the step says that each herder had."""
+    event, before, after = story.events[number - 1], story.stages[number - 1][0], story.stages[number][0]
+    assert step.heading == f"Undo event {number}" and step.recap == event
+
+    truths = []
+    for herder in story.herders:
+        change = before[herder] - after[herder]
+        truths += [
+            (f"{herder} had #.", before[herder]),
+            (f"{herder} had # {'+' if change > 0 else '−'} # = #.", after[herder], abs(change), before[herder]),
+        ]
+    if m := re.search(r"doubling (\w+)'s herd", event):
+        truths.append((f"The gift is half of {m[1]}'s herd: # ÷ 2 = #.", after[m[1]], before[m[1]]))
+    if m := re.fullmatch(SHARE, event):
+        truths += share_truths(m, story, before, after, box)
+    check_sentences(step, box, truths)
+
+    told = {m[1]: m[3] for s in step.sentences if (m := re.fullmatch(r"(\w+) had (.* = )?(.*)\.", s))}
+    assert set(told) == {herder for herder in story.herders if before[herder] != after[herder]}, step.heading
+    return told
+
+
+def check_measuring(step, story, drawing, box, told):
+    """`told` has each herder's starting herd, as the steps before this one found it."""
+    assert step.heading == "Measure a box" and not step.recap
+    start, owner, drawn = story.stages[0][0], drawing["owner"], int(drawing["boxes"])
+    spare = drawn - boxes_and_animals(told[owner])[0]
+    truths = [
+        (f"{owner}'s original herd is {told[owner]}.",),
+        (f"With {drawing['borrowed']}, it's #.", drawn * box),
+        (f"We drew that as {drawn} boxes, so the other {spare} box{'es' * (spare > 1)} must hold {spare * box}.",),
+        (f"One box holds {spare * box} ÷ {spare} = {box}.",),
+    ]
+    for herder in story.herders:
+        boxes, animals = boxes_and_animals(told[herder])
+        if boxes:
+            began = f"{herder} began with {boxes} × {box}{f' + {animals}' if animals else ''} = {start[herder]}."
+            assert began in step.sentences
+            truths.append((began,))
+    check_sentences(step, box, truths)
+
+
+def check_steps(steps, story):
+    prose = " ".join(sentence for step in steps for sentence in step.sentences)
+    drawing = re.search(
+        r"Draw (?P<owner>\w+)'s original herd"
+        r"(, counting (?P<borrowed>the (?P<count>\d+ )?borrowed \w+),)? as (?P<boxes>\d+)", prose)
     box = 0
-    if m := re.search(r"Draw (\w+)'s original herd(, counting the (\d+ )?borrowed \w+,)? as (\d+)", prose):
-        box = (start[m[1]] + (int(m[3] or 1) if m[2] else 0)) / int(m[4])
-        assert box.denominator == 1
+    if drawing:
+        borrowed = int(drawing["count"] or 1) if drawing["borrowed"] else 0
+        box = (story.stages[0][0][drawing["owner"]] + borrowed) / int(drawing["boxes"])
+        assert box.denominator == 1 and int(drawing["boxes"]) <= 24
+    assert len(steps) == 1 + len(story.events) + bool(drawing)
 
-    undone = []
-    for heading, lines in steps:
-        event = re.fullmatch(r"Undo event (\d+)", heading)
-        told = {}
-        for sentence in sentences(lines):
-            if m := re.search(r"([(\d](?:[\d ()+−×÷]|box(?:es)?)*) = (.*)\.", sentence):
-                assert value(m[1], box) == value(m[2], box), sentence
-            else:
-                assert "=" not in sentence, sentence
-            if m := re.fullmatch(r"(\w+) had (.* = )?(.*)\.", sentence):
-                told[m[1]] = value(m[3], box)
-            if m := re.fullmatch(r"(\w+) began with .* = (\d+)\.", sentence):
-                assert start[m[1]] == int(m[2]), sentence
-            if sentence.startswith("At the end"):
-                end = stages[-1][0]
-                assert re.findall(r"(\w+) has (\d+)", sentence) == [(h, str(end[h])) for h in herders]
-        if event:
-            undone.append(int(event[1]))
-            before, after = stages[undone[-1] - 1][0], stages[undone[-1]][0]
-            assert told == {h: before[h] for h in herders if before[h] != after[h]}, heading
-    assert undone == list(range(len(stages) - 1, 0, -1))
+    check_ending(steps[0], story)
+    told = {}
+    for step, number in zip(steps[1:], range(len(story.events), 0, -1)):
+        told |= check_undoing(step, number, story, box)
+    if drawing:
+        check_measuring(steps[-1], story, drawing, box, told)
 
-    table = " ".join(text for text, size in key if size == 12) + " "
+
+def check_key(key, story):
+    stages = story.stages
+    start = stages[0][0]
+    answer = next(text for text, size, _ in key if size == 15)
+    assert re.findall(r"(\w+) had (\d+)", answer) == [(h, str(start[h])) for h in story.herders]
+
+    # Each heading is followed by the recap and the sentences of its step. The last is the table's.
+    steps = []
+    for text, size, style in key:
+        if size == 14:
+            steps.append((text, [], []))
+        elif style == "italic":
+            steps[-1][1].append(text)
+        elif size == 13:
+            steps[-1][2].append(text)
+    check_steps([Step(heading, " ".join(recap), sentences(lines)) for heading, recap, lines in steps[:-1]], story)
+
+    table = " ".join(text for text, size, _ in key if size == 12) + " "
     has_loan = any(loan for _, loan in stages)
     for at, (herds, loan) in enumerate(stages):
         row = [*herds.values(), *([loan] if has_loan else []), sum(start.values())]
@@ -160,7 +288,7 @@ def check(level, seed):
     options = ["--level", level, "--seed", str(seed), "--out", "story.svg", "--key", "key.svg"]
     subprocess.run([os.environ["PROGRAM"], *options], check=True, timeout=60)
 
-    story, ending = " ".join(text for text, size in texts("story.svg") if size == 16).split("At the end")
+    story, ending = " ".join(text for text, size, _ in texts("story.svg") if size == 16).split("At the end")
     events, facts = sentences([story]), sentences([ending])
     herders = re.findall(NAME, events.pop(0))
     visitors = re.findall(NAME, events.pop(0)) if "to visit, bringing no" in events[0] else []
@@ -170,7 +298,7 @@ def check(level, seed):
     for herds, loan in stages:
         assert all(herd >= 0 and herd == int(herd) for herd in herds.values()), herds
         assert sum(herds.values()) - loan == sum(start.values())
-    check_key(texts("key.svg"), herders, stages)
+    check_key(texts("key.svg"), Story(herders, events, facts, stages))
 
 
 seeds = int(sys.argv[1]) if len(sys.argv) > 1 else 150
