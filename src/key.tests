@@ -94,3 +94,28 @@ test "the key to the 17 camels" {
   expect key.check[0] == ["After", "Amira", "Bashir", "Chen", "Dalia", "On loan", "All but loans"]
   expect key.check[5] == ["event 4", "1", "9", "6", "2", "1", "17"]
 }
+
+test "the key as plain text" {
+  events: List<Event> = [gift(0, 2, 3), double(0, 1)]
+  riddle = example(events, [:has(0, 5), :has(1, 14)], [15, 7, 0, 0, 0, 0])
+  expect explain(riddle, people()).plain_text() == """
+    At the start, Amira had 15 camels and Bashir had 7 camels.
+
+    Start from the end: Amira has 5 camels. Bashir has 14 camels.
+
+    Undo event 2: Amira gives Bashir as many camels as Bashir already has, doubling Bashir's herd.
+      The gift is half of Bashir's herd: 14 ÷ 2 = 7.
+      Amira had 5 + 7 = 12.
+      Bashir had 14 − 7 = 7.
+
+    Undo event 1: Amira gives Chen 3 camels.
+      Amira had 12 + 3 = 15.
+
+    Check by playing the story forward
+      After      Amira  Bashir  Chen  In all
+      the start     15       7     0      22
+      event 1       12       7     3      22
+      event 2        5      14     3      22
+
+    """
+}

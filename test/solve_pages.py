@@ -1,8 +1,9 @@
 #!/usr/bin/env python3
-"""Reads the built program's SVG pages as a pupil would, and checks them by other means.
+"""Reads the built program's pages as a pupil would, and checks them by other means.
 
 It knows only the printed words. Each story becomes linear equations in the starting herds, which
 must have exactly one solution. That is then played forward, and compared with the key.
+The same riddle is also made with --text, and has to say the same.
 """
 import os
 import re
@@ -10,6 +11,8 @@ import subprocess
 import sys
 from collections import namedtuple
 from fractions import Fraction
+from itertools import groupby
+from pathlib import Path
 from xml.etree import ElementTree
 
 NUMBERS = {"just": 1, "one": 1, "twice": 2, "two": 2, "three": 3, "four": 4, "five": 5}
@@ -24,13 +27,21 @@ SHARE = (r"(?P<to>\w+) takes (?P<top>\w+) (?P<part>\w+?)s? of "
 
 # A story as it was printed, and the stages that its only solution goes through.
 Story = namedtuple("Story", "herders events facts stages")
+Line = namedtuple("Line", "text size style x y")
 Step = namedtuple("Step", "heading recap sentences")
+Key = namedtuple("Key", "answer steps table")
 
 
 def texts(path):
-    """Returns each line of text on a page, with its font size and style."""
-    lines = ElementTree.parse(path).iter("{http://www.w3.org/2000/svg}text")
-    return [(line.text or "", int(line.get("font-size")), line.get("font-style")) for line in lines]
+    """Returns each line of text on an SVG page."""
+    return [
+        Line(line.text or "", int(line.get("font-size")), line.get("font-style"), int(line.get("x")), int(line.get("y")))
+        for line in ElementTree.parse(path).iter("{http://www.w3.org/2000/svg}text")
+    ]
+
+
+def joined(lines, size):
+    return " ".join(line.text for line in lines if line.size == size)
 
 
 def sentences(lines):
@@ -261,44 +272,86 @@ def check_steps(steps, story):
 
 
 def check_key(key, story):
-    stages = story.stages
-    start = stages[0][0]
-    answer = next(text for text, size, _ in key if size == 15)
-    assert re.findall(r"(\w+) had (\d+)", answer) == [(h, str(start[h])) for h in story.herders]
+    start = story.stages[0][0]
+    assert re.findall(r"(\w+) had (\d+)", key.answer) == [(h, str(start[h])) for h in story.herders]
+    check_steps(key.steps, story)
 
-    # Each heading is followed by the recap and the sentences of its step. The last is the table's.
-    steps = []
-    for text, size, style in key:
-        if size == 14:
-            steps.append((text, [], []))
-        elif style == "italic":
-            steps[-1][1].append(text)
-        elif size == 13:
-            steps[-1][2].append(text)
-    check_steps([Step(heading, " ".join(recap), sentences(lines)) for heading, recap, lines in steps[:-1]], story)
-
-    table = " ".join(text for text, size, _ in key if size == 12) + " "
-    has_loan = any(loan for _, loan in stages)
-    for at, (herds, loan) in enumerate(stages):
+    has_loan = any(loan for _, loan in story.stages)
+    table = [["After", *start, *(["On loan", "All but loans"] if has_loan else ["In all"])]]
+    for at, (herds, loan) in enumerate(story.stages):
         row = [*herds.values(), *([loan] if has_loan else []), sum(start.values())]
-        assert " ".join([f"event {at}" if at else "the start", *map(str, row), ""]) in table
+        table.append([f"event {at}" if at else "the start", *map(str, row)])
+    assert key.table == table
+
+
+def key_from_svg(lines):
+    # Each heading is followed by the lines of its step. The last is the table's.
+    sections = []
+    for line in lines:
+        if line.size == 14:
+            sections.append([])
+        if sections:
+            sections[-1].append(line)
+
+    steps = []
+    for section in sections[:-1]:
+        recap = " ".join(line.text for line in section if line.style == "italic")
+        steps.append(Step(section[0].text, recap, sentences([joined(section, 13)])))
+
+    cells = sorted((line for line in sections[-1] if line.size == 12), key=lambda line: (line.y, line.x))
+    rows = [list(row) for _, row in groupby(cells, lambda line: line.y)]
+    assert len({tuple(cell.x for cell in row) for row in rows}) == 1, "the columns don't line up"
+    return Key(joined(lines, 15), steps, [[cell.text for cell in row] for row in rows])
+
+
+def key_from_text(text):
+    answer, *paragraphs, table, _ = text.split("\n\n")
+    steps = []
+    for paragraph in paragraphs:
+        first, *lines = paragraph.split("\n  ")
+        heading, _, recap = first.partition(": ")
+        steps.append(Step(heading, recap, sentences(lines)))
+    return Key(answer, steps, [re.split(r"  +", row) for row in table.split("\n  ")[1:]])
+
+
+def check_text_story(text, page, opening, story):
+    numbered = [f"{number}. {event}" for number, event in enumerate(story.events, 1)]
+    facts = ["At the end:", *(f"- {fact}" for fact in story.facts)]
+    *paragraphs, glossary, footer = text.split("\n\n")
+    assert paragraphs == [joined(page, 30), opening, "\n".join(numbered), "\n".join(facts), joined(page, 17)]
+    assert glossary in joined(page, 12) and footer == joined(page, 10) + "\n"
 
 
 def check(level, seed):
-    options = ["--level", level, "--seed", str(seed), "--out", "story.svg", "--key", "key.svg"]
-    subprocess.run([os.environ["PROGRAM"], *options], check=True, timeout=60)
+    command = [os.environ["PROGRAM"], "--level", level, "--seed", str(seed)]
+    subprocess.run([*command, "--out", "story.svg", "--key", "key.svg"], check=True, timeout=60)
+    subprocess.run([*command, "--text", "--out", "story.txt", "--key", "key.txt"], check=True, timeout=60)
 
-    story, ending = " ".join(text for text, size, _ in texts("story.svg") if size == 16).split("At the end")
-    events, facts = sentences([story]), sentences([ending])
-    herders = re.findall(NAME, events.pop(0))
-    visitors = re.findall(NAME, events.pop(0)) if "to visit, bringing no" in events[0] else []
+    page = texts("story.svg")
+    telling, ending = joined(page, 16).split("At the end")
+    events, facts = sentences([telling]), sentences([ending])
+    opening = [events.pop(0)]
+    if "to visit, bringing no" in events[0]:
+        opening.append(events.pop(0))
+    herders, everyone = re.findall(NAME, opening[0]), re.findall(NAME, " ".join(opening))
+    assert re.findall(NAME, joined(page, 17)) == ["How", *herders], "the question asks for each herder"
 
-    start = only_solution(herders, herders + visitors, events, facts)
+    start = only_solution(herders, everyone, events, facts)
     stages = play(events, start, 1)
     for herds, loan in stages:
         assert all(herd >= 0 and herd == int(herd) for herd in herds.values()), herds
         assert sum(herds.values()) - loan == sum(start.values())
-    check_key(texts("key.svg"), Story(herders, events, facts, stages))
+
+    story = Story(herders, events, facts, stages)
+    key_page, key_text = texts("key.svg"), Path("key.txt").read_text("utf-8")
+    key = key_from_svg(key_page)
+    check_key(key, story)
+    assert key_from_text(key_text) == key
+    check_text_story(Path("story.txt").read_text("utf-8"), page, " ".join(opening), story)
+
+    footer = f"Sharing Out the Herd: level {level}, seed {seed}"
+    assert joined(page, 10) == joined(key_page, 10) == key_text.splitlines()[-1] == footer
+    assert joined(key_page, 24) == f"Key: {joined(page, 30)}"
 
 
 seeds = int(sys.argv[1]) if len(sys.argv) > 1 else 150
