@@ -19,6 +19,11 @@ pub data Puzzle { herders: Herders, events: List<Event>, facts: List<Fact> }
 
 // How many people appear in the story, apart from the trader.
 pub fn Puzzle.hands(self) -> Int {
+  claim @herders <= result <= max_hands
+  claim every event in @events {
+    if event is :transfer(transfer) { transfer.to < result }
+  }
+
   var hands: Int = @herders
   for event in @events {
     if event is :transfer(transfer) { hands = max(hands, transfer.to + 1) }

@@ -19,6 +19,12 @@ pub type Riddle {
   claim every hand in 0..max_hands {
     if hand < @puzzle.herders { @stages[0].herds[hand] > 0 } else { @stages[0].herds[hand] == 0 }
   }
+  // Visitors never give or borrow.
+  claim every event in @puzzle.events { story.is_by_herder(event, @puzzle.herders) }
+  // Every animal is with someone whom the story names.
+  claim every at in 0..@stages.size {
+    every hand in 0..max_hands { hand < @puzzle.hands() or @stages[at].herds[hand] == 0 }
+  }
   // Nobody gives more than they have, or returns more than they borrowed.
   claim every stage in @stages {
     every hand in 0..max_hands { stage.herds[hand] >= 0 and stage.owed[hand] >= 0 }
@@ -42,6 +48,8 @@ pub fn Riddle.of(take puzzle: Puzzle, start: Herds) -> Riddle? {
     if (hand < puzzle.herders) != (herd > 0) { return none }
   }
 
+  if not puzzle.events.all(event => event.actor() < puzzle.herders) { return none }
+
   stages = try story.play(puzzle.events, start)
   final_herds = stages[puzzle.events.size].herds
   if not puzzle.facts.all(fact => fact.holds(puzzle.herders, final_herds)) { return none }
@@ -51,6 +59,13 @@ pub fn Riddle.of(take puzzle: Puzzle, start: Herds) -> Riddle? {
     stages[at].herds.sum() - stages[at].owed.sum() == stages[0].herds.sum()
   } by {
     story.none_created_or_lost(puzzle.events, stages, at)
+  }
+
+  spec hands = puzzle.hands()
+  prove every at in 0..stages.size {
+    every hand in 0..max_hands { hand < hands or stages[at].herds[hand] == 0 }
+  } by {
+    story.outsiders_get_none(puzzle.events, stages, at, puzzle.herders, hands)
   }
 
   Riddle { puzzle, stages, working }

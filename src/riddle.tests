@@ -1,4 +1,5 @@
-import ./examples
+import ./examples { borrow, gift, repay }
+import ./story { Event }
 
 fn camels(left: Size) -> Puzzle {
   Puzzle { herders: 1, events: examples.seventeen_camels(), facts: [:has(0, left)] }
@@ -17,4 +18,12 @@ test "a start that doesn't fit is refused" {
 test "a start that fits is refused if others may too" {
   puzzle = Puzzle { herders: 3, events: examples.three_neighbors(), facts: [:together(72)] }
   expect Riddle.of(puzzle, [39, 21, 12, 0, 0, 0]) is none
+}
+
+// The story wouldn't introduce such a borrower, and the key's table would have no column for them.
+test "a story is refused if anyone but a herder borrows" {
+  borrower = each(0, 1, 2)
+  events: List<Event> = [borrow(borrower, 1), gift(0, 1, 2), repay(borrower, 1)]
+  made = Riddle.of(Puzzle { herders: 1, events, facts: [:has(0, 5)] }, [7, 0, 0, 0, 0, 0])
+  expect (made is not none) == (borrower == 0)
 }

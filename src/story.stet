@@ -23,6 +23,14 @@ pub data Transfer { from: Hand, to: Hand, portion: Portion } where from != to
 pub data Loan { borrower: Hand, count: Count }
 pub type Event = transfer(Transfer) | borrow(Loan) | repay(Loan)
 
+// Who gives, borrows or repays.
+pub fn Event.actor(self) -> Hand {
+  match self {
+    :transfer(transfer) => transfer.from
+    :borrow(loan) | :repay(loan) => loan.borrower
+  }
+}
+
 // How things stand between two events. A herd includes the animals that its keeper owes.
 pub data Stage { herds: Herds, owed: Herds = [0; max_hands] }
 
@@ -154,6 +162,36 @@ pub proof fn none_created_or_lost(events: [Event], stages: [Stage], at: Int) {
   claim stages[at].herds.sum() - stages[at].owed.sum() == stages[0].herds.sum()
 
   if at > 0 { none_created_or_lost(events, stages, at - 1) }
+}
+
+// Whether only herders give, borrow and repay, and all that they give goes to the first `hands`.
+pub spec fn stays_among(events: [Event], herders: Int, hands: Int) -> Bool {
+  herders <= hands and every event in events {
+    is_by_herder(event, herders) and if event is :transfer(transfer) { transfer.to < hands }
+  }
+}
+
+pub spec fn is_by_herder(event: Event, herders: Int) -> Bool {
+  match event {
+    :transfer(transfer) => transfer.from < herders
+    :borrow(loan) | :repay(loan) => loan.borrower < herders
+  }
+}
+
+// Someone who isn't in the story never gets an animal.
+pub proof fn outsiders_get_none(
+  events: [Event],
+  stages: [Stage],
+  at: Int,
+  herders: Int,
+  hands: Int,
+) {
+  require is_history(events, stages), 0 <= at < stages.size, stays_among(events, herders, hands)
+  claim every hand in 0..max_hands {
+    hand < hands or stages[at].herds[hand] == stages[0].herds[hand]
+  }
+
+  if at > 0 { outsiders_get_none(events, stages, at - 1, herders, hands) }
 }
 
 // Whether no animal passes to or from this hand, apart from loans. What remains of such a herd is
