@@ -3,7 +3,7 @@ import ./amount { Amount }
 import ./backward { Puzzle, Working, owner }
 import ./cast { Cast }
 import ./riddle { Riddle }
-import ./story { Fraction, Hand, Share, Transfer }
+import ./story { Fraction, Hand, Herds, Share, Stage, Transfer, max_hands }
 import ./wording
 
 // What undoing an event does with a piece of a herd.
@@ -99,6 +99,10 @@ fn Step.take_off(edit self, receiver: Change) {
 
 // Explains how the event at `at` is undone.
 fn undoing(riddle: Riddle, cast: Cast, at: Size) -> Step {
+  require at < riddle.puzzle.events.size
+  claim result.heading == "Undo event {at + 1}"
+  claim result.recap == wording.event_sentence(riddle.puzzle.events[at], cast)
+
   event = riddle.puzzle.events[at]
   var step = Step {
     heading: "Undo event {at + 1}",
@@ -286,6 +290,17 @@ fn measuring(riddle: Riddle, cast: Cast) -> Step {
 pub data Key { steps: List<Step>, answer: Text, check: List<List<Text>> }
 
 pub fn explain(riddle: Riddle, cast: Cast) -> Key {
+  spec events = riddle.puzzle.events
+
+  // After the step that finds the end, each event is undone in turn, from the last to the first.
+  claim result.steps.size == events.size + if riddle.working.scale.boxes > 1 { 2 } else { 1 }
+  claim every at, event in events {
+    step = result.steps[events.size - at]
+    step.heading == "Undo event {at + 1}" and step.recap == wording.event_sentence(event, cast)
+  }
+
+  claim result.check == check_table(riddle, cast)
+
   var steps: List<Step> = [finding_the_end(riddle, cast)]
   for at in reverse 0..riddle.puzzle.events.size { steps.push(undoing(riddle, cast, at)) }
   if riddle.working.scale.boxes > 1 { steps.push(measuring(riddle, cast)) }
@@ -297,8 +312,22 @@ pub fn explain(riddle: Riddle, cast: Cast) -> Key {
   Key { steps, answer: "At the start, {wording.listed(herds)}.", check: check_table(riddle, cast) }
 }
 
+// Whether a row has each person's true herd, and ends with the number that the story began with.
+spec fn row_is_true(row: [Text], stage: Stage, hands: Int, start: Herds) -> Bool {
+  0 <= hands <= max_hands
+    and row.size >= hands + 2
+    and (every hand in 0..hands { row[hand + 1] == "{stage.herds[hand]}" })
+    and row[row.size - 1] == "{start.sum()}"
+}
+
 // The last column is added up afresh in each row, so that a reader sees that it never changes.
 fn check_table(riddle: Riddle, cast: Cast) -> List<List<Text>> {
+  claim result.size == riddle.stages.size + 1
+  claim every hand in 0..riddle.puzzle.hands() { result[0][hand + 1] == cast.names[hand] }
+  claim every at, stage in riddle.stages {
+    row_is_true(result[at + 1], stage, riddle.puzzle.hands(), riddle.start())
+  }
+
   hands = riddle.puzzle.hands()
   has_loan = riddle.puzzle.events.any(event => event is :borrow(_))
 
@@ -308,6 +337,11 @@ fn check_table(riddle: Riddle, cast: Cast) -> List<List<Text>> {
 
   var rows: List<List<Text>> = [headings]
   for at, stage in riddle.stages {
+    invariant rows.size == at + 1
+    invariant every done in 0..at {
+      row_is_true(rows[done + 1], riddle.stages[done], hands, riddle.start())
+    }
+
     var row: List<Text> = [if at == 0 { "the start" } else { "event {at}" }]
     for herd in stage.herds[..hands] { row.push("{herd}") }
     if has_loan { row.push("{stage.owed.sum()}") }
