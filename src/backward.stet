@@ -105,9 +105,25 @@ fn moved_by(
   }
 }
 
+// Whether a share that isn't drawn in boxes is a fraction of the giver's herd as it stands. Only
+// then can it be undone by counting the parts that it left.
+pub spec fn has_method(puzzle: Puzzle, at: Int, scale: Scale) -> Bool {
+  0 <= at < puzzle.events.size
+    and if puzzle.events[at] is :transfer(transfer) and transfer.portion is :share(share) {
+      scale.measures(transfer, puzzle.herders)
+        or share.basis == :remaining
+        or story.leaves_alone(puzzle.events[..at], transfer.from)
+    }
+}
+
+pub spec fn has_methods(puzzle: Puzzle, scale: Scale) -> Bool {
+  every at in 0..puzzle.events.size { has_method(puzzle, at, scale) }
+}
+
 // Returns the amounts before the event at `at`, given those after it.
 fn undo(puzzle: Puzzle, at: Size, after: Amounts, scale: Scale) -> Amounts? {
   require at < puzzle.events.size
+  claim if result is not none { has_method(puzzle, at, scale) }
   claim every stages: List<Stage> {
     if result is some(before)
         and fits(puzzle, stages)
@@ -164,13 +180,16 @@ pub spec fn solves(working: Working, puzzle: Puzzle) -> Bool {
 
 fn solve_at_scale(puzzle: Puzzle, ending: Ending, scale: Scale) -> Working? {
   proved require facts.settles(ending, puzzle.facts, puzzle.herders)
-  claim if result is some(working) { solves(working, puzzle) }
+  claim if result is some(working) {
+    solves(working, puzzle) and has_methods(puzzle, working.scale)
+  }
 
   var last = [Amount {}; max_hands]
   for hand in 0..puzzle.herders { last[hand] = Amount { animals: ending.herd(hand) } }
 
   var amounts = List.filled(puzzle.events.size + 1, last)
   for at in reverse 0..puzzle.events.size {
+    invariant every done in at..puzzle.events.size { has_method(puzzle, done, scale) }
     invariant every stages: List<Stage> {
       if fits(puzzle, stages) {
         every done in at..stages.size {
@@ -201,7 +220,9 @@ fn solve_at_scale(puzzle: Puzzle, ending: Ending, scale: Scale) -> Working? {
 // Returns the working with the fewest boxes, or none if bars of whole boxes and whole animals
 // don't lead to one answer.
 pub fn solve(puzzle: Puzzle) -> Working? {
-  claim if result is some(working) { solves(working, puzzle) }
+  claim if result is some(working) {
+    solves(working, puzzle) and has_methods(puzzle, working.scale)
+  }
 
   ending = try facts.deduce(puzzle.facts, puzzle.herders)
   var borrowed: Size = 0

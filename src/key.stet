@@ -1,4 +1,6 @@
 // Explains a riddle's working as steps, each with a few sentences and a bar diagram.
+part proofs/key
+
 import ./amount { Amount }
 import ./backward { Puzzle, Working, owner }
 import ./cast { Cast }
@@ -25,6 +27,43 @@ pub data Step {
 
 pub fn Step.in_words(self, amount: Amount) -> Text {
   if @is_in_units { units(amount) } else { in_boxes(amount) }
+}
+
+spec fn worth(amount: Amount, box_size: Int) -> Int { amount.boxes * box_size + amount.animals }
+
+// How many animals are in the pieces that have this fate.
+spec fn held(pieces: [Piece], fate: Fate, box_size: Int) -> Int {
+  pieces.sum(piece => if piece.fate == fate { worth(piece.amount, box_size) } else { 0 })
+}
+
+// Whether a bar turns a herd of `after` animals into one of `before`, by putting some back or by
+// taking some off.
+spec fn turns(bar: Bar, after: Int, before: Int, box_size: Int) -> Bool {
+  stays = held(bar.pieces, :stays, box_size)
+  stays + held(bar.pieces, :taken_off, box_size) == after
+    and stays + held(bar.pieces, :put_back, box_size) == before
+}
+
+// Whether one herder's bars do that between them. A share that's undone by counting parts has two,
+// and the second starts where the first ends.
+spec fn lead(bars: [Bar], after: Int, before: Int, box_size: Int) -> Bool {
+  match bars {
+    [] => before == after
+    [bar] => turns(bar, after, before, box_size)
+    [first, second] => {
+      between = after + held(first.pieces, :put_back, box_size)
+      turns(first, after, between, box_size) and turns(second, between, before, box_size)
+    }
+    else => false
+  }
+}
+
+// Whether the bars lead from each herder's true herd after the event at `at` to the one before it.
+spec fn bars_undo(bars: [Bar], box_size: Int, riddle: Riddle, at: Int) -> Bool {
+  0 <= at < riddle.stages.size - 1 and every herder in 0..riddle.puzzle.herders {
+    (before, after) = (riddle.stages[at].herds[herder], riddle.stages[at + 1].herds[herder])
+    lead(bars.filter(bar => bar.hand == herder), after, before, box_size)
+  }
 }
 
 pub fn Bar.total(self) -> Amount {
@@ -80,7 +119,16 @@ fn Change.bar(self, take pieces: List<Piece>) -> Bar {
   Bar { hand: @hand, label: "{@name} before", pieces }
 }
 
+// Whether one bar undoes the change.
+spec fn undoes(bar: Bar, change: Change, box_size: Int) -> Bool {
+  bar.hand == change.hand
+    and turns(bar, worth(change.after, box_size), worth(change.before, box_size), box_size)
+}
+
 fn Step.put_back(edit self, giver: Change) {
+  claim @bars.size == old @bars.size + 1 and @bars[..@bars.size - 1] == old @bars
+  claim undoes(@bars[@bars.size - 1], giver, @box_size)
+
   @lines.push("{giver.name} had {addition(giver.after, giver.lost())}.")
   @bars.push(giver.bar([
     Piece { amount: giver.after },
@@ -89,6 +137,9 @@ fn Step.put_back(edit self, giver: Change) {
 }
 
 fn Step.take_off(edit self, receiver: Change) {
+  claim @bars.size == old @bars.size + 1 and @bars[..@bars.size - 1] == old @bars
+  claim undoes(@bars[@bars.size - 1], receiver, @box_size)
+
   gained = receiver.gained()
   @lines.push("{receiver.name} had {subtraction(receiver.after, gained)}.")
   @bars.push(receiver.bar([
@@ -102,6 +153,7 @@ fn undoing(riddle: Riddle, cast: Cast, at: Size) -> Step {
   require at < riddle.puzzle.events.size
   claim result.heading == "Undo event {at + 1}"
   claim result.recap == wording.event_sentence(riddle.puzzle.events[at], cast)
+  claim bars_undo(result.bars, result.box_size, riddle, at)
 
   event = riddle.puzzle.events[at]
   var step = Step {
@@ -122,11 +174,24 @@ fn undoing(riddle: Riddle, cast: Cast, at: Size) -> Step {
 }
 
 fn Step.undo_transfer(edit self, transfer: Transfer, riddle: Riddle, cast: Cast, at: Size) {
+  proved require at < riddle.puzzle.events.size and riddle.puzzle.events[at] == :transfer(transfer)
+  proved require @bars.is_empty() and @box_size == riddle.working.box_size
+  claim bars_undo(@bars, @box_size, riddle, at)
+
   herders = riddle.puzzle.herders
   scale = riddle.working.scale
   giver = change(riddle, cast, at, transfer.from)
   receiver = change(riddle, cast, at, transfer.to)
   moved = in_boxes(giver.lost())
+
+  spec (before, after) = (riddle.stages[at].herds, riddle.stages[at + 1].herds)
+  prove worth(giver.before, @box_size) == before[transfer.from]
+  prove worth(giver.after, @box_size) == after[transfer.from]
+  prove if transfer.to < herders {
+    worth(receiver.before, @box_size) == before[transfer.to]
+      and worth(receiver.after, @box_size) == after[transfer.to]
+  }
+
   match transfer.portion {
     :gift(_) => @put_back(giver)
     :double => {
@@ -144,6 +209,10 @@ fn Step.undo_transfer(edit self, transfer: Transfer, riddle: Riddle, cast: Cast,
       @put_back(giver)
     }
     :share(share) => {
+      if share.basis == :original {
+        proof story.untouched_is_original(riddle.puzzle.events, riddle.stages, at, transfer.from)
+      }
+
       @count_parts(share, giver)
       if transfer.to < herders {
         @lines.push("{receiver.name} took {subtraction(giver.before, giver.after)}.")
@@ -151,11 +220,25 @@ fn Step.undo_transfer(edit self, transfer: Transfer, riddle: Riddle, cast: Cast,
     }
   }
 
+  spec givers = @bars
+  prove lead(givers, after[transfer.from], before[transfer.from], @box_size)
+  prove every bar in givers { bar.hand == transfer.from }
   if transfer.to < herders { @take_off(receiver) }
+  prove @bars.filter(bar => bar.hand == transfer.from) == givers
 }
 
 // Finds the size of one part from the parts that a share left behind.
 fn Step.count_parts(edit self, share: Share, giver: Change) {
+  spec with_extra = worth(giver.after, old @box_size) + share.extra
+  spec herd = worth(giver.before, old @box_size)
+
+  proved require @bars.is_empty()
+  proved require with_extra * share.fraction.denominator
+    == herd * (share.fraction.denominator - share.fraction.numerator)
+  claim @bars.size == 2 and @bars[0].hand == giver.hand and @bars[1].hand == giver.hand
+  claim turns(@bars[0], worth(giver.after, @box_size), with_extra, @box_size)
+  claim turns(@bars[1], with_extra, herd, @box_size)
+
   Fraction { numerator, denominator } = share.fraction
   kept = denominator - numerator
   extra = Amount { animals: share.extra }
@@ -186,10 +269,15 @@ fn Step.count_parts(edit self, share: Share, giver: Change) {
   )
   @lines.push("{giver.name} had {denominator} × {term(part)} = {in_boxes(giver.before)}.")
 
-  @bars.push(after)
-  @bars.push(giver.bar(List.filled_by(denominator, index => {
+  parts = List.filled_by(denominator, index => {
     Piece { amount: part, fate: if index < kept { :stays } else { :put_back } }
-  })))
+  })
+
+  proof equal_parts_add_up(parts, part, kept, @box_size, denominator)
+  prove worth(part, @box_size) * kept == with_extra
+  prove worth(part, @box_size) * denominator == herd
+  @bars.push(after)
+  @bars.push(giver.bar(parts))
 }
 
 // The herd that's drawn as boxes.
@@ -296,7 +384,9 @@ pub fn explain(riddle: Riddle, cast: Cast) -> Key {
   claim result.steps.size == events.size + if riddle.working.scale.boxes > 1 { 2 } else { 1 }
   claim every at, event in events {
     step = result.steps[events.size - at]
-    step.heading == "Undo event {at + 1}" and step.recap == wording.event_sentence(event, cast)
+    step.heading == "Undo event {at + 1}"
+      and step.recap == wording.event_sentence(event, cast)
+      and bars_undo(step.bars, step.box_size, riddle, at)
   }
 
   claim result.check == check_table(riddle, cast)

@@ -119,3 +119,43 @@ test "the key as plain text" {
 
     """
 }
+
+// The claims are about a bar's pieces, and this is about the words and the total above it.
+test "every bar's caption is true of the herd that it names" (level: Level, seed: u32) {
+  riddle = maker.make(level, seed)
+  (events, stages) = (riddle.puzzle.events, riddle.stages)
+  for index, step in explain(riddle, people()).steps {
+    for bar in step.bars {
+      name = people().name(bar.hand)
+      truths: List<(Text, Int)> = if index == 0 {
+        [("{name} at the end", stages[events.size].herds[bar.hand])]
+      } else if index <= events.size {
+        at = events.size - index
+        (before, after) = (stages[at].herds[bar.hand], stages[at + 1].herds[bar.hand])
+        [
+          ("{name} before", before),
+          ("{name} after", after),
+          ("with the extra", after + extra_in(events[at])),
+        ]
+      } else {
+        whole = stages[0].herds[bar.hand] + riddle.working.scale.borrowed
+        [("as we drew it", whole), ("as we found it", whole)]
+      }
+
+      expect truths.has((bar.label, bar.total().value(step.box_size)))
+    }
+
+    // A box's size isn't shown while the key is still carrying it back as an unknown.
+    expect step.is_measured == (index == 0 or index > events.size)
+    expect step.is_in_units == (index == 0)
+    if index == 0 { expect step.bars.size == riddle.puzzle.herders }
+    if index > events.size {
+      [drawn, found] = step.bars.map(bar => bar.total()) else panic("two bars are compared")
+      expect drawn == Amount { boxes: riddle.working.scale.boxes } and found.boxes < drawn.boxes
+    }
+  }
+}
+
+fn extra_in(event: Event) -> Int {
+  if event is :transfer(Transfer { portion: :share(portion), .. }) { portion.extra } else { 0 }
+}

@@ -37,6 +37,8 @@ pub type Riddle {
   claim every debt in @stages[@stages.size - 1].owed { debt == 0 }
   // Working backward finds each herder's real herd, at every stage.
   claim backward.agrees(@working, @stages, @puzzle.herders)
+  // Each share can be undone in one of the two ways that the key explains.
+  claim backward.has_methods(@puzzle, @working.scale)
 
 // Returns none unless `start` fits the puzzle, and working backward shows that nothing else does.
 pub fn Riddle.of(take puzzle: Puzzle, start: Herds) -> Riddle? {
