@@ -71,6 +71,17 @@ fn opening(puzzle: Puzzle, cast: Cast) -> Text {
 }
 
 pub fn event_sentence(event: Event, cast: Cast) -> Text {
+  // A fraction is followed at once by whose herd it's of, and whether that's the original one.
+  claim if event is :transfer(transfer) and transfer.portion is :share(share) {
+    (from, to) = (cast.name(transfer.from), cast.name(transfer.to))
+    fraction = fraction_words(share.fraction)
+    if share.basis == :original {
+      result.starts_with("{to} takes {fraction} of {from}'s original herd")
+    } else {
+      result.starts_with("{to} takes {fraction} of what remains in {from}'s herd")
+    }
+  }
+
   match event {
     :transfer(transfer) => transfer_sentence(transfer, cast)
     :borrow(loan) => {

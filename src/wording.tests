@@ -55,3 +55,30 @@ test "each kind of fact" {
   expect comparison(1, 5) == "Bashir has 5 camels more than Amira."
   expect comparison(2, 1) == "Bashir has 1 camel more than twice as many as Amira."
 }
+
+// The claim on `event_sentence` uses these words too, so it can't tell if they're wrong.
+test "every fraction that has a name is given its own" {
+  counts = ["one", "two", "three", "four", "five", "six", "seven", "eight"]
+  (denominator, part) = each(
+    (2, "half"),
+    (3, "third"),
+    (4, "quarter"),
+    (5, "fifth"),
+    (6, "sixth"),
+    (7, "seventh"),
+    (8, "eighth"),
+    (9, "ninth"),
+  )
+  expect fraction_words(Fraction { numerator: 1, denominator }) == "one {part}"
+  for numerator in 2..denominator {
+    expect fraction_words(Fraction { numerator, denominator }) == "{counts[numerator - 1]} {part}s"
+  }
+}
+
+expect fraction_words(Fraction { numerator: 3, denominator: 10 }) == "3/10"
+
+test "the glossary says what each basis means" {
+  expect glossary
+    == `An "original herd" is that person's herd at the very start. `
+      + `"What remains" is all that's in the herd at that moment.`
+}
