@@ -44,3 +44,8 @@ test "a puzzle that would split an animal has no working" {
   expect answer(2, [double(0, 1)], [:has(0, 4), :has(1, 7)]) is none
   expect answer(1, [share(0, 1, (1, 3), :remaining)], [:has(0, 7)]) is none
 }
+
+test "a herd is drawn as at most 24 boxes" {
+  expect answer(1, [gift(0, 1, 3), share(0, 2, (1, 24), :original)], [:has(0, 20)]) == ([24], 24)
+  expect answer(1, [gift(0, 1, 3), share(0, 2, (1, 25), :original)], [:has(0, 21)]) is none
+}

@@ -1,5 +1,5 @@
 // These tests run the real main on a simulated machine.
-import server/scenarios { CommandResult, read_file, run_command }
+import server/scenarios { CommandResult, read_file, run_command, write_file }
 
 fn with_tool(scene: fn()) { scenarios.run(main, autostart: false, scene) }
 
@@ -45,5 +45,44 @@ test "the key is saved only on request, and never over the story" with scenarios
     message = "herd: the key wasn't saved, because it would replace the story\n"
     expect run_command("-s 7 -o both -k ./both") == CommandResult { exit_code: 1, stderr: message }
     expect read_file("both") == story
+  })
+}
+
+test "a random riddle's key is the one for the seed that its story shows" with scenarios {
+  with_tool(() => {
+    story = run_command("--text --key first").stdout
+    (_, some(seed)) = story.cut_text("level medium, seed ") else panic("the story shows its seed")
+    expect run_command("--text --seed {seed.trim()} --key again").exit_code == 0
+    expect read_file("first") is some(saved) and saved.starts_with("At the start, ")
+    expect read_file("first") == read_file("again")
+  })
+}
+
+test "another animal changes only the animal, in the story and in its key" with scenarios {
+  with_tool(() => {
+    goats = run_command("-l hard -s 3 --text -a goat -k goats").stdout
+    llamas = run_command("-l hard -s 3 --text -a llama -k llamas").stdout
+    expect goats != llamas and goats.replace("goat", "llama").replace("Goat", "Llama") == llamas
+    expect read_file("goats") != read_file("llamas")
+    expect read_file("goats")?.replace("goat", "llama") == read_file("llamas")
+  })
+}
+
+test "files that are already there are replaced whole" with scenarios {
+  with_tool(() => {
+    for name in ["story", "key"] {
+      write_file("./{name}", "an older and longer page\n".repeat(500))
+    }
+
+    expect run_command("-s 7 --text -o story -k key") == CommandResult {}
+    expect read_file("story") == run_command("-s 7 --text -k fresh").stdout
+    expect read_file("key") == read_file("fresh")
+  })
+}
+
+test "a key that can't be saved exits with 1" with scenarios {
+  with_tool(() => {
+    expect run_command("-o story -k nowhere/key")
+      == CommandResult { exit_code: 1, stderr: "herd: \"nowhere/key\": no such file or folder\n" }
   })
 }

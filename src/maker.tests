@@ -1,4 +1,5 @@
-import ./examples { double }
+import ./cast
+import ./examples { borrow, double, gift, repay }
 
 test "a seed always gives the same riddle, and the next seed another" (level: Level, seed: u16) {
   expect make(level, seed).puzzle == make(level, seed).puzzle
@@ -52,4 +53,55 @@ test "a story is passed over if its events cancel out, or a herd almost vanishes
     stages = story.play(events, [first, second, 0, 0, 0, 0]) else panic("it can be played")
     expect is_pleasant(events, stages, 2, :easy) == is_kept
   }
+}
+
+table largest_allowed(level: Level) -> Int {
+  :easy   => 40
+  :medium => 60
+  :hard   => 72
+}
+
+test "herds and loans stay within their limits" (level: Level, seed: u32) {
+  made = make(level, seed)
+  herders = made.puzzle.herders
+  expect if level == :hard { herders is 2 | 3 } else { herders is 1 | 2 }
+  expect made.start()[..herders].all(herd => herd >= 6)
+  for stage in made.stages {
+    expect stage.herds[..herders].all(herd => herd <= largest_allowed(level))
+    expect stage.owed.sum() <= 2
+  }
+}
+
+// Few riddles come near a limit, so these stories can only just be told, or only just not.
+test "the search goes right up to each limit, and no further" {
+  level = each(Level.all)
+  largest = largest_allowed(level)
+  var rng = random.new(1)
+  expect search([gift(0, 1, largest)], 1, level, edit rng) is not none
+  expect search([gift(0, 1, largest + 1)], 1, level, edit rng) is none
+  expect search([borrow(0, largest - 6), gift(0, 1, 1), repay(0, largest - 6)], 1, level, edit rng)
+    is not none
+  expect search([borrow(0, largest - 5), gift(0, 1, 1), repay(0, largest - 5)], 1, level, edit rng)
+    is none
+}
+
+fn starts(level: Level) -> Text {
+  List
+    .filled_by(12, seed => {
+      made = make(level, u32(seed))
+      made.start()[..made.puzzle.herders].map(herd => "{herd}").join("+")
+    })
+    .join(" ")
+}
+
+// A teacher makes a lost key again from the seed on a printed page. If a change makes this fail,
+// pages that are already printed will get the wrong keys.
+test "a seed still gives the riddle that it gave before" {
+  expect starts(:easy) == "21 18 12 12 15 21 7+17 38 9+9 20 12+18 34"
+  expect starts(:medium) == "36 48 12+14 18+7 48+9 48 40+8 44+6 36 23 36+30 23"
+  expect starts(:hard)
+    == "30+48+13 18+22+36 71+23+26 57+7 40+13 72+25 72+11+31 60+6+33 48+7 18+41+30 16+34+58 59+21+28"
+  expect make(:hard, 9).puzzle.facts == [:has(0, 14), :has(1, 14), :together(65)]
+  expect cast.choose(9, none).animal == :sheep
+  expect cast.choose(9, none).names[..4].join(" ") == "Emeka Bashir Leila Priya"
 }

@@ -33,3 +33,15 @@ test "fractions are in lowest terms, and nothing 'remains' of an untouched herd"
     expect share.basis == :original or not story.is_untouched(events[..at], from)
   }
 }
+
+test "a loan is of one or two animals, and easy fractions are unit fractions" (
+  level: Level,
+  seed: u32,
+) {
+  (_, events) = any_story(level, seed)
+  for event in events {
+    if event is :borrow(loan) { expect loan.count <= 2 }
+    :transfer(Transfer { portion: :share(share), .. }) = event else continue
+    expect level != :easy or share.fraction.numerator == 1
+  }
+}
