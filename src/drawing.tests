@@ -1,4 +1,5 @@
 // Reads a finished SVG page back, so that tests can look at what's drawn and where.
+import ./page { Box, Font }
 
 // One element. `text` is what it holds, if it's a line of text.
 pub data Shape { tag: Text, attributes: Map<Text, Text>, text: Text }
@@ -57,6 +58,59 @@ pub fn sections(shapes: [Shape], is_marker: fn(Shape) -> Bool) -> List<List<Shap
   }
 
   runs
+}
+
+// The room that a line of text or a rectangle takes. A text's width is the page's own estimate.
+pub fn Shape.bounds(self) -> Box {
+  (x, y) = (@number("x"), @number("y"))
+  if @tag == "rect" {
+    return Box { x, y, width: @number("width"), height: @number("height") }
+  }
+
+  size = @number("font-size")
+  width = Font { size, is_bold: @get("font-weight") == "bold" }.measure(@text)
+  left = match @get("text-anchor") {
+    "middle" => x - width / 2
+    "end" => x - width
+    else => x
+  }
+
+  Box { x: left, y: y - size * 3 / 4, width, height: size * 3 / 4 + 2 }
+}
+
+pub fn overlap(a: Box, b: Box) -> Bool {
+  a.x < b.x + b.width and b.x < a.x + a.width and a.y < b.y + b.height and b.y < a.y + a.height
+}
+
+// Names each line of text that's off the page or runs into another.
+pub fn misplaced_text(svg: Str) -> List<Text> {
+  shapes = shapes_of(svg)
+  [left, top, width, height] = shapes[0].numbers("viewBox") else panic("the page has a view")
+  lines = shapes.filter(shape => shape.tag == "text" and not shape.text.is_empty())
+  boxes = lines.map(line => line.bounds())
+
+  var faults = List<Text>()
+  for at, box in boxes {
+    is_inside =
+      left <= box.x <= left + width - box.width and top <= box.y <= top + height - box.height
+    if not is_inside { faults.push("{lines[at].text} is off the page") }
+    for other in 0..at {
+      if overlap(box, boxes[other]) {
+        faults.push("{lines[at].text} runs into {lines[other].text}")
+      }
+    }
+  }
+
+  faults
+}
+
+test "text that's off the page or on other text is found" {
+  var sheet = page.Page.new()
+  for (x, y, word) in [(50, 50, "one"), (60, 55, "two"), (50, 70, "three"), (780, 50, "four")] {
+    sheet.write(x, y, word, Font { size: 16 })
+  }
+
+  expect misplaced_text(sheet.finish("", "")) == ["two runs into one", "four is off the page"]
 }
 
 test "a page is read back as its elements" {

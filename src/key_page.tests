@@ -1,3 +1,5 @@
+import ./cast
+import ./drawing
 import ./examples { people }
 import ./maker
 import ./plot { Level }
@@ -12,4 +14,40 @@ test "the page has the answer, every step and every bar's total" (level: Level, 
   }
 
   expect answers.check.all(row => words.contains(row.join(" ")))
+}
+
+test "each step has its own recap and bars, and nothing is written over" (level: Level, seed: u32) {
+  answers = key.explain(maker.make(level, seed), cast.choose(seed, none))
+  svg = draw(answers, "title", "footer")
+  expect drawing.misplaced_text(svg) == []
+
+  // A rule is drawn above each step, and above the table.
+  shapes = drawing.shapes_of(svg)
+  rules = shapes.filter(shape => shape.get("stroke") == page.rule_color)
+  tops = rules.map(rule => rule.numbers("d")[1])
+  expect tops.size == answers.steps.size + 1
+
+  placed = shapes.filter(shape => shape.get("y") != "")
+  for at, step in answers.steps {
+    own = placed.filter(shape => tops[at] < shape.number("y") < tops[at + 1])
+    recap = own.filter(shape => shape.get("font-style") == "italic").map(line => line.text)
+    expect own[0].text == step.heading and recap.join(" ") == step.recap
+
+    cells = own.filter(shape => shape.get("stroke") == page.ink).map(cell => cell.bounds())
+    expect cells.size == step.bars.sum(bar => {
+      bar.pieces.sum(piece => piece.amount.boxes + min(piece.amount.animals, 1))
+    })
+
+    sentences = own.filter(shape => shape.is_text(body.size)).map(line => line.bounds())
+    for cell in cells {
+      expect cell.x + cell.width <= page.right and cell.y + cell.height < tops[at + 1]
+      expect not sentences.any(line => drawing.overlap(line, cell))
+    }
+  }
+
+  // The stripes of a box are defined, and the legend explains them if any are drawn.
+  expect shapes.any(shape => shape.tag == "pattern" and shape.get("id") == "stripes")
+  stripes = placed.filter(shape => shape.get("fill") == "url(#stripes)")
+  expect stripes.any(shape => shape.number("y") < tops[0])
+    == stripes.any(shape => shape.number("y") > tops[0])
 }

@@ -10,6 +10,7 @@ test "the whole story is on one A4 page" (level: Level, seed: u32, animal: Anima
   chosen = cast.choose(seed, animal)
   svg = draw(puzzle, chosen, "footer")
   expect svg.contains("viewBox=\"0 0 794 1123\"")
+  expect drawing.misplaced_text(svg) == []
 
   words = examples.words_of(svg)
   telling = wording.tell(puzzle, chosen)
