@@ -46,6 +46,7 @@ fn look(outline: Shape) -> Text { "{outline.get("fill")} {outline.get("stroke-da
 
 // Looks a cell up in the legend, whose sample of what stays has the first herder's tint.
 fn fate_in_legend(outline: Shape, hand: Int) -> Fate {
+  if hand != 0 and outline.get("fill") == pictures.tint(0) { panic("each herder has a tint") }
   wanted = look(outline).replace(pictures.tint(hand), pictures.tint(0))
   legend = drawing.sections(shapes_drawn(sheet => draw_legend(edit sheet, false)), is_outline)
   [entry] = legend.filter(entry => look(entry[0]) == wanted) else panic("one entry looks like it")
@@ -58,6 +59,8 @@ fn fate_in_legend(outline: Shape, hand: Int) -> Fate {
 }
 
 fn read_bar(shapes: [Shape], hand: Int) -> SeenBar {
+  if shapes[0].get("fill") != pictures.color(hand) { panic("a caption has its herder's color") }
+
   var seen = List<Seen>()
   for outline in shapes.filter(is_outline) {
     place = ["x", "y", "width", "height"].map(name => outline.number(name))

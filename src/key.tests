@@ -69,6 +69,14 @@ test "every herd that an event changes gets a bar of its size before the event" 
   }
 }
 
+test "final herds that are simply told are each drawn, with nothing to work out" {
+  riddle = example([double(0, 1)], [:has(0, 5), :has(1, 14)], [12, 7, 0, 0, 0, 0])
+  step = finding_the_end(riddle, people())
+  expect step.lines == []
+  expect step.bars.map(bar => "{bar.label}: {step.in_words(bar.total())}")
+    == ["Amira at the end: 5", "Bashir at the end: 14"]
+}
+
 test "the final herds are worked out in units" {
   told: List<Fact> = [:compared(Comparison { who: 1, other: 0, more: 9 }), :together(19)]
   expect finding_the_end(example([double(0, 1)], told, [12, 7, 0, 0, 0, 0]), people()).lines == [

@@ -26,7 +26,7 @@ SHARE = (r"(?P<to>\w+) takes (?P<top>\w+) (?P<part>\w+?)s? of "
          r"(, and then (?P<extra>\d+) more from (?P<source>\w+))?\.")
 
 # A story as it was printed, and the stages that its only solution goes through.
-Story = namedtuple("Story", "herders events facts stages")
+Story = namedtuple("Story", "animals herders events facts stages")
 Line = namedtuple("Line", "text size style x y")
 Step = namedtuple("Step", "heading recap sentences")
 Key = namedtuple("Key", "answer steps table")
@@ -172,6 +172,7 @@ def check_ending(step, story):
     assert any(re.fullmatch(rf"{revealed} {count} \w+\.", fact) for fact in story.facts)
     units, animals = boxes_and_animals(amount)
     truths.append((f"{counted} #, which is {count}.", int(count)))
+    assert amount == "1 unit" or step.sentences[3].startswith("So 1 unit is")
     for way in [f"({count} − {animals}) ÷ {units}", f"{count} − {animals}", f"{count} ÷ {units}"]:
         truths.append((f"So 1 unit is {way} = {end[yardstick]}.",))
     check_sentences(step, end[yardstick], truths)
@@ -242,6 +243,7 @@ def check_measuring(step, story, drawing, box, told):
         (f"We drew that as {drawn} boxes, so the other {spare} box{'es' * (spare > 1)} must hold {spare * box}.",),
         (f"One box holds {spare * box} ÷ {spare} = {box}.",),
     ]
+    assert spare == 1 or any(sentence.startswith("One box holds") for sentence in step.sentences)
     for herder in story.herders:
         boxes, animals = boxes_and_animals(told[herder])
         if boxes:
@@ -273,7 +275,7 @@ def check_steps(steps, story):
 
 def check_key(key, story):
     start = story.stages[0][0]
-    assert re.findall(r"(\w+) had (\d+)", key.answer) == [(h, str(start[h])) for h in story.herders]
+    assert key.answer == f"At the start, {listed([f'{h} had {start[h]} {story.animals}' for h in story.herders])}."
     check_steps(key.steps, story)
 
     has_loan = any(loan for _, loan in story.stages)
@@ -342,7 +344,7 @@ def check(level, seed):
         assert all(herd >= 0 and herd == int(herd) for herd in herds.values()), herds
         assert sum(herds.values()) - loan == sum(start.values())
 
-    story = Story(herders, events, facts, stages)
+    story = Story(re.search(r"a herd of (\w+)", opening[0])[1], herders, events, facts, stages)
     key_page, key_text = texts("key.svg"), Path("key.txt").read_text("utf-8")
     key = key_from_svg(key_page)
     check_key(key, story)
