@@ -189,7 +189,6 @@ fn solve_at_scale(puzzle: Puzzle, ending: Ending, scale: Scale) -> Working? {
 
   var amounts = List.filled(puzzle.events.size + 1, last)
   for at in reverse 0..puzzle.events.size {
-    invariant every done in at..puzzle.events.size { has_method(puzzle, done, scale) }
     invariant every stages: List<Stage> {
       if fits(puzzle, stages) {
         every done in at..stages.size {

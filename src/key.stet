@@ -428,6 +428,8 @@ fn check_table(riddle: Riddle, cast: Cast) -> List<List<Text>> {
   var rows: List<List<Text>> = [headings]
   for at, stage in riddle.stages {
     invariant rows.size == at + 1
+
+    // Below the headings, each stage so far has its row.
     invariant every done in 0..at {
       row_is_true(rows[done + 1], riddle.stages[done], hands, riddle.start())
     }

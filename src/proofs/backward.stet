@@ -65,7 +65,6 @@ proof fn measuring_is_true(working: Working, stages: [Stage], herders: Herders) 
   claim agrees(working, stages, herders)
 
   whole = stages[0].herds[owner] + scale.borrowed
-  scaling_keeps_order(whole, scale.boxes * working.box_size, scale.boxes - original.boxes)
 
   // So every start that fits has the same original herd, which fixes all the other amounts.
   prove whole == scale.boxes * working.box_size
