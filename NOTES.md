@@ -17,7 +17,8 @@
 ## Other rules
 - "What remains" is all that's in the herd at that moment, including animals that it has received.
   A share of a herd that nothing has touched yet is called a share of the original herd.
-- Visitors arrive with no animals and never give any. A total at the end counts only the herders.
+- Visitors arrive with no animals, and never give or borrow any. A total at the end counts only the
+  herders.
 - A loan is of one or two animals, and is only made when the next division needs it.
 - A riddle reveals one final fact for each herder. On the easy level, or with one herder, they're
   plain counts. Otherwise at least one final herd has to be worked out.

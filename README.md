@@ -20,21 +20,46 @@ key can be made again from those and the animal. The exit code is 2 for a wrong 
 file can't be saved.
 
 ## What's proved
-These are about a riddle's numbers, before they're put into words (src/riddle.stet).
+Of a riddle's numbers (src/riddle.stet):
 - The events and the final facts allow exactly one starting herd for each herder. That covers every
   herd that a 64-bit number can count, and not just those that the search tries.
 - No animal is created or lost.
 - Working backward finds each herder's true herd at every stage.
 
+Of the story's sentences (src/wording.stet):
+- A share's sentence names the taker and the giver, and says right after the fraction whether it's
+  of the original herd or of what remains. The words for the fraction itself are only tested.
+
+Of the key (src/key.stet):
+- It undoes every event once, from the last to the first, and each step quotes its own event.
+- In each of those steps, what a herder's bars put back or take off leads from the true herd after
+  the event to the true herd before it. Their captions, and the bars of "Start from the end" and
+  "Measure a box", are only tested.
+- Its table has a column for everyone who ever has an animal, apart from the trader, with that
+  person's true herd at every stage. The last column is always the total at the start. The "On loan"
+  column is only tested.
+
+These proofs stop before anything is laid out as SVG or as text. They're about the riddles that get
+made, and don't say that the search finds one, or that the program never panics.
+
 ## What's checked for every riddle
 The search only proposes riddles. Each is played forward, and is thrown away unless every fraction
-comes out whole, nobody gives more than they have, every borrowed animal is returned, and the final
-facts are true. It's proved that no riddle gets past this check without those holding.
+comes out whole, nobody gives more than they have, only herders give or borrow, every borrowed animal
+is returned, and the final facts are true. It's proved that no riddle gets past this check without
+those holding.
 
 ## What's only tested
-- That the search finds a riddle, and that it reveals no spare fact.
-- The words, including that each fraction says whether it's of the original herd or of what remains.
-- The key's sentences, its bars and the layout of both pages.
+- That the search finds a riddle, that it reveals no spare fact, and that herds and loans stay within
+  their limits.
+- That a seed gives the riddle that it gave before, for twelve seeds of each level.
+- The rest of the story's words, and the key's answer and sentences.
+- The drawings, which are read back from the SVG: each cell's width, number and fill, and who stands
+  at each end of an arrow.
+- That text stays on the page and clear of other text. This goes by the program's own estimate of a
+  line's width, and no test looks at a page in a viewer.
+- The options, the exit codes and the saving of files.
 
-test/solve_pages.py reads some 450 printed stories, solves each from its words by algebra, and
-compares the answer, the sums and the table in its key.
+test/solve_pages.py needs python3. It reads some 450 printed stories, and solves each from its words
+by algebra. It then checks the key's answer, quotations, sentences and table against that solution,
+and that `--text` says the same as the pages. A sentence that it can't account for fails, so new
+wording needs a new pattern there.
