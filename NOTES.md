@@ -27,5 +27,6 @@
   boxes, at most 24 to the herd, and they're measured last. No box or animal is ever cut.
 - A key that's too long for its page is shrunk to fit.
 - The animal that's chosen doesn't change the people or the numbers.
-- `--out` and `--key` replace existing files. If they name the same file, it gets the story, and the
-  command fails.
+- `--out` and `--key` replace existing files. If both pages are sent to one file, even by the shell's
+  `>`, it gets the story, and the command fails. But without `--out`, a `--key` that's a link to
+  standard output, such as /dev/stdout, prints the key after the story.

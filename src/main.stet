@@ -31,6 +31,16 @@ Options is cli.Cli {
 // A random seed is kept short enough to copy from a printed page.
 const random_seeds = 1_000_000
 
+// Whether the key is bound for the file that gets the story.
+fn Options.pages_clash(self) -> Bool {
+  key_file = @key else return false
+  if @out is some(out) { return io.is_same_file(out.path(), key_file.path()) }
+
+  // A link to standard output replaces nothing, since the key is then printed after the story.
+  io.stat_no_follow(key_file.path())?.kind == :file
+    and io.is_same_file("/dev/stdout", key_file.path())
+}
+
 fn run(options: Options) {
   seed = options.seed else u32(Random.below(random_seeds))
   riddle = maker.make(options.level, seed)
@@ -44,12 +54,13 @@ fn run(options: Options) {
     story_page.draw(riddle.puzzle, people, label)
   }
 
+  // This is asked both before and after the story is saved. A save puts a new file in place of the
+  // one that standard output may lead to, and a missing file is the same as no other.
+  clashed = options.pages_clash()
   io.save_or_print(options.out?.path(), add => add(story))
 
   key_file = options.key else return
-
-  // This is asked once the story is saved, since a missing file is the same as no other.
-  if options.out is some(out) and io.is_same_file(out.path(), key_file.path()) {
+  if clashed or options.pages_clash() {
     fail error.other("the key wasn't saved, because it would replace the story")
   }
 
