@@ -25,6 +25,13 @@ const number_words: List<Text> = [
 ]
 
 pub fn tell(puzzle: Puzzle, cast: Cast) -> Telling {
+  // The pupil is told every event, in order, and every fact that the one answer rests on.
+  claim result.events.size == puzzle.events.size and result.facts.size == puzzle.facts.size
+  claim every at, event in puzzle.events { result.events[at] == event_sentence(event, cast) }
+  claim every at, fact in puzzle.facts {
+    result.facts[at] == fact_sentence(fact, puzzle.herders, cast)
+  }
+
   animals = cast.animal.plural
   Telling {
     title: title(puzzle, cast),
