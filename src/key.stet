@@ -402,11 +402,13 @@ pub fn explain(riddle: Riddle, cast: Cast) -> Key {
   Key { steps, answer: "At the start, {wording.listed(herds)}.", check: check_table(riddle, cast) }
 }
 
-// Whether a row has each person's true herd, and ends with the number that the story began with.
+// Whether a row has each person's true herd, then any animals that are on loan, and ends with the
+// number that the story began with.
 spec fn row_is_true(row: [Text], stage: Stage, hands: Int, start: Herds) -> Bool {
   0 <= hands <= max_hands
-    and row.size >= hands + 2
+    and hands + 2 <= row.size <= hands + 3
     and (every hand in 0..hands { row[hand + 1] == "{stage.herds[hand]}" })
+    and (row.size == hands + 2 or row[hands + 1] == "{stage.owed.sum()}")
     and row[row.size - 1] == "{start.sum()}"
 }
 
