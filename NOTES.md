@@ -5,6 +5,12 @@
   a riddle has one to three herders, it asks for every starting herd, and each has just one answer.
 - The spec doesn't say whether a borrowed animal is part of "the original herd". Here it is while
   the loan lasts, as in the old riddle of the 17 camels, and the sentence says so each time.
+- Should the key work in black and white? Only color tells what "is put back" from what "stays in
+  the herd", and the two are nearly the same gray. A darker fill or a pattern would part them.
+- Should the pages fit US Letter? They're A4, and Chromium prints each on two sheets of Letter.
+- Should the pages allow for wider typefaces? They're laid out for Helvetica, Arial or Liberation
+  Sans. A viewer with none of those may use DejaVu Sans, and then some of the key's lines touch each
+  other or the bars. Leaving more room would make long keys shrink further.
 
 ## Rules that must always hold
 1. No animal is ever split. Every fraction comes out whole, and nobody gives more than they have.
@@ -27,6 +33,6 @@
   boxes, at most 24 to the herd, and they're measured last. No box or animal is ever cut.
 - A key that's too long for its page is shrunk to fit.
 - The animal that's chosen doesn't change the people or the numbers.
-- `--out` and `--key` replace existing files. If both pages are sent to one file, even by the shell's
-  `>`, it gets the story, and the command fails. But without `--out`, a `--key` that's a link to
-  standard output, such as /dev/stdout, prints the key after the story.
+- `--out` and `--key` replace existing files. If both pages are sent to one file, even by the
+  shell's `>`, it gets the story, and the command fails. But without `--out`, a `--key` that's a
+  link to where the story is printed, such as /dev/stdout, prints the key after the story.

@@ -13,7 +13,7 @@ the story one event at a time, with bar diagrams.
 |-|-|-|-|
 | easy | 3 or 4 | 1 or 2 | unit fractions, gifts, a loan or a doubling |
 | medium (the default) | 5 | 1 or 2 | other fractions, later shares of the original herd, and final facts such as a total or "twice as many" |
-| hard | 7 | 2 or 3 | all of those together |
+| hard | 7 | 2 or 3 | a longer mix of those, always with a loan and a doubling |
 
 The animals are camel, goat, sheep and llama. Each page's footer gives its level and seed, so a lost
 key can be made again from those and the animal. The exit code is 2 for a wrong option, and 1 if a
@@ -27,17 +27,17 @@ Of a riddle's numbers (src/riddle.stet):
 - Working backward finds each herder's true herd at every stage.
 
 Of the story's sentences (src/wording.stet):
+- There's one for each event, in order, and one for each final fact.
 - A share's sentence names the taker and the giver, and says right after the fraction whether it's
-  of the original herd or of what remains. The words for the fraction itself are only tested.
+  of the original herd or of what remains.
 
 Of the key (src/key.stet):
 - It undoes every event once, from the last to the first, and each step quotes its own event.
 - In each of those steps, what a herder's bars put back or take off leads from the true herd after
-  the event to the true herd before it. Their captions, and the bars of "Start from the end" and
-  "Measure a box", are only tested.
+  the event to the true herd before it.
 - Its table has a column for everyone who ever has an animal, apart from the trader, with that
-  person's true herd at every stage. The last column is always the total at the start. The "On loan"
-  column is only tested.
+  person's true herd at every stage. The numbers under "On loan" are true, and the last column is
+  always the total at the start.
 
 These proofs stop before anything is laid out as SVG or as text. They're about the riddles that get
 made, and don't say that the search finds one, or that the program never panics.
@@ -52,14 +52,17 @@ those holding.
 - That the search finds a riddle, that it reveals no spare fact, and that herds and loans stay within
   their limits.
 - That a seed gives the riddle that it gave before, for twelve seeds of each level.
-- The rest of the story's words, and the key's answer and sentences.
+- The rest of the story's words, such as its fractions, counts and final facts. So it's only tested
+  that the riddle a pupil reads is the one that's proved to have one answer.
+- The answer at the top of the key, the key's sentences, and the labels of its bars and table rows.
+- How a bar is cut into parts, and the bars of "Start from the end" and "Measure a box".
 - The drawings, which are read back from the SVG: each cell's width, number and fill, and who stands
   at each end of an arrow.
 - That text stays on the page and clear of other text. This goes by the program's own estimate of a
   line's width, and no test looks at a page in a viewer.
-- The options, the exit codes and the saving of files.
+- The options, the exit codes, the saving of files, and that neither page replaces the other.
 
-test/solve_pages.py needs python3. It reads some 450 printed stories, and solves each from its words
-by algebra. It then checks the key's answer, quotations, sentences and table against that solution,
-and that `--text` says the same as the pages. A sentence that it can't account for fails, so new
-wording needs a new pattern there.
+The scripts in test/ need python3. solve_pages.py reads some 450 printed stories, and solves each
+from its words by algebra. It then checks the key's answer, quotations, sentences and table against
+that solution, and that `--text` says the same as the pages. A sentence that it can't account for
+fails, so new wording needs a new pattern there.
