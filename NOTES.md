@@ -1,16 +1,7 @@
 # Notes
 
 ## Open questions
-- The spec asks for "exactly one starting herd", but doubling a neighbor's herd needs two herds. So
-  a riddle has one to three herders, it asks for every starting herd, and each has just one answer.
-- The spec doesn't say whether a borrowed animal is part of "the original herd". Here it is while
-  the loan lasts, as in the old riddle of the 17 camels, and the sentence says so each time.
-- Should the key work in black and white? Only color tells what "is put back" from what "stays in
-  the herd", and the two are nearly the same gray. A darker fill or a pattern would part them.
-- Should the pages fit US Letter? They're A4, and Chromium prints each on two sheets of Letter.
-- Should the pages allow for wider typefaces? They're laid out for Helvetica, Arial or Liberation
-  Sans. A viewer with none of those may use DejaVu Sans, and then some of the key's lines touch each
-  other or the bars. Leaving more room would make long keys shrink further.
+None.
 
 ## Rules that must always hold
 1. No animal is ever split. Every fraction comes out whole, and nobody gives more than they have.
@@ -19,8 +10,15 @@
 4. The story and its final facts allow exactly one starting herd for each herder.
 5. Each fraction says plainly whether it's of the original herd or of what remains.
 6. The key undoes the events one at a time, last to first, and all of its numbers are true.
+7. What each cell of a bar means can be seen without color.
+8. The paper never changes a word or a number, and nothing runs off the page or into other text on
+   either paper.
+9. No sum in the key's working is cut across two lines.
 
 ## Other rules
+- A riddle asks for the starting herd of each of its one to three herders.
+- A borrowed animal counts in a share while the loan lasts, even in a share of the original herd, and
+  the sentence says so each time.
 - "What remains" is all that's in the herd at that moment, including animals that it has received.
   A share of a herd that nothing has touched yet is called a share of the original herd.
 - Visitors arrive with no animals, and never give or borrow any. A total at the end counts only the
@@ -31,7 +29,9 @@
 - A herder starts with at least 6 animals, and never has more than 40, 60 or 72, by level.
 - In the key, a share of the original herd that can't be undone with plain numbers is drawn as equal
   boxes, at most 24 to the herd, and they're measured last. No box or animal is ever cut.
-- A key that's too long for its page is shrunk to fit.
+- On either paper, what's on a page is centered from side to side. A key that's too long for its page
+  is shrunk to fit. The story keeps its type sizes, and its working space takes the room that's left,
+  or is left out if that's under 80 dots.
 - The animal that's chosen doesn't change the people or the numbers.
 - `--out` and `--key` replace existing files. If both pages are sent to one file, even by the
   shell's `>`, it gets the story, and the command fails. But without `--out`, a `--key` that's a

@@ -19,6 +19,9 @@ The animals are camel, goat, sheep and llama. Each page's footer gives its level
 key can be made again from those and the animal. The exit code is 2 for a wrong option, and 1 if a
 file can't be saved.
 
+The pages are laid out for Helvetica, Arial or Liberation Sans. A viewer that has none of those may
+use a wider typeface, and then some lines can touch.
+
 ## What's proved
 Of a riddle's numbers (src/riddle.stet):
 - The events and the final facts allow exactly one starting herd for each herder. That covers every
