@@ -188,3 +188,11 @@ test "the legend explains the stripes only if there are boxes" {
   striped = legend.filter(entry => entry.any(is_stripes)).map(entry => entry[2].text)
   expect striped == if has_boxes { ["equal boxes or units, not known at first"] } else { [] }
 }
+
+test "in gray, the cell that Bashir puts back in hard riddle 1 isn't like the two that stay" {
+  step = key.explain(maker.make(:hard, 1), people()).steps[2]
+  expect step.heading == "Undo event 6"
+  [_, stays, _, put_back, ..] = shapes_drawn(sheet => draw(edit sheet, 0, step)).filter(is_outline)
+    else panic("the second bar has three cells")
+  expect (drawing.gray(stays.get("fill")) - drawing.gray(put_back.get("fill"))).abs() >= 64
+}

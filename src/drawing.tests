@@ -82,6 +82,13 @@ pub fn overlap(a: Box, b: Box) -> Bool {
   a.x < b.x + b.width and b.x < a.x + a.width and a.y < b.y + b.height and b.y < a.y + a.height
 }
 
+// How a color comes out of a black-and-white printer, from 0 for black to 255 for white.
+pub fn gray(color: Str) -> Int {
+  if color == "white" { return 255 }
+  rgb = color.strip_prefix("#")?.parse_digits(16) else panic("{color} is a color")
+  (299 * (rgb >> 16) + 587 * (rgb >> 8 & 255) + 114 * (rgb & 255)) / 1000
+}
+
 // Names each line of text that's off the page or runs into another.
 pub fn misplaced_text(svg: Str) -> List<Text> {
   shapes = shapes_of(svg)
@@ -120,3 +127,5 @@ test "a page is read back as its elements" {
   expect path.numbers("d") == [3, -4, 20]
   expect text.number("x") == 7 and text.text == "Chen's"
 }
+
+expect [gray("#f3cdc2"), gray("#ffe08a"), gray("white")] == [215, 223, 255]
