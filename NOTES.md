@@ -29,6 +29,8 @@ None.
 - A herder starts with at least 6 animals, and never has more than 40, 60 or 72, by level.
 - In the key, a share of the original herd that can't be undone with plain numbers is drawn as equal
   boxes, at most 24 to the herd, and they're measured last. No box or animal is ever cut.
+- A cell that stays has its herder's light tint, one that's put back is dark with a white number, and
+  one that's taken off is white with a dashed outline. A box or unit is striped, around its number.
 - On either paper, what's on a page is centered from side to side. A key that's too long for its page
   is shrunk to fit. The story keeps its type sizes, and its working space takes the room that's left,
   or is left out if that's under 80 dots.

@@ -3,18 +3,30 @@ import markup
 import ./key { Bar, Fate, Step }
 import ./page { Font, Page }
 import ./pictures
+import ./story { Hand }
 
 pub const width = 330
 const fewest_across = 15  // Keeps a herd of one from filling the width.
 const bar_height = 20
-const put_back_color: Str = "#ffe08a"
 const digits = Font { size: 11, anchor: :middle }
 
-// The stripes that mark a box. A page with bars needs this once.
+// The stripes that mark a box, for light fills and for dark ones. A page with bars needs this once.
 pub const stripes: Html = """
-  <pattern id="stripes" width="5" height="5" patternUnits="userSpaceOnUse" patternTransform="rotate(45)"><path d="M2 0v5" stroke="#33281e" stroke-opacity="0.16" stroke-width="1.5"/></pattern>
+  <pattern id="stripes" width="5" height="5" patternUnits="userSpaceOnUse" patternTransform="rotate(45)"><path d="M2 0v5" stroke="#33281e" stroke-opacity="0.35" stroke-width="1.5"/></pattern>
+  <pattern id="white-stripes" width="5" height="5" patternUnits="userSpaceOnUse" patternTransform="rotate(45)"><path d="M2 0v5" stroke="white" stroke-opacity="0.6" stroke-width="1.5"/></pattern>
 
   """
+
+// How a cell shows its fate. The fills are light, dark and white, so that they differ in gray too.
+data Paint { fill: Str, dashes: Str = "none", stripes: Str = "stripes", ink: Str = page.ink }
+
+fn paint_for(fate: Fate, hand: Hand) -> Paint {
+  match fate {
+    :stays => Paint { fill: pictures.tint(hand) }
+    :put_back => Paint { fill: "#85600f", stripes: "white-stripes", ink: "white" }
+    :taken_off => Paint { fill: "white", dashes: "3 2" }
+  }
+}
 
 // One rectangle of a bar. `from` and `to` count animals from the bar's left end.
 data Cell { from: Int, to: Int, fate: Fate, is_box: Bool, label: Text }
@@ -80,11 +92,14 @@ fn draw_bar(edit sheet: Page, left: Int, bar: Bar, step: Step) {
   var free_below = left  // Where the next number that's too wide for its cell can start.
   for cell in cells(bar, step) {
     (x, end) = (left + cell.from * width / across, left + cell.to * width / across)
-    draw_cell(edit sheet, x, top, end - x, pictures.tint(bar.hand), cell.fate, cell.is_box)
+    paint = paint_for(cell.fate, bar.hand)
+    draw_cell(edit sheet, x, top, end - x, paint, cell.is_box)
 
     needed = digits.measure(cell.label)
     if needed + 1 <= end - x {
-      sheet.write((x + end) / 2, top + 14, cell.label, digits)
+      if cell.is_box { clear_stripes(edit sheet, x, top, end - x, needed, paint) }
+
+      sheet.write((x + end) / 2, top + 14, cell.label, Font { ..digits, color: paint.ink })
     } else if not cell.is_box {
       center = max((x + end) / 2, free_below + needed / 2)
       sheet.write(center, top + bar_height + 11, cell.label, digits)
@@ -102,42 +117,51 @@ fn draw_bar(edit sheet: Page, left: Int, bar: Bar, step: Step) {
   }
 }
 
-fn fill(fate: Fate, tint: Str) -> Str {
-  match fate {
-    :stays => tint
-    :put_back => put_back_color
-    :taken_off => "white"
-  }
-}
-
-fn draw_cell(edit sheet: Page, x: Int, y: Int, size: Int, tint: Str, fate: Fate, is_box: Bool) {
-  dashes = if fate == :taken_off { "3 2" } else { "none" }
+fn draw_cell(edit sheet: Page, x: Int, y: Int, size: Int, paint: Paint, is_box: Bool) {
   sheet.add("""
-    <rect x="{x}" y="{y}" width="{size}" height="{bar_height}" fill="{fill(fate, tint)}" stroke="{page.ink}" stroke-width="0.8" stroke-dasharray="{dashes}"/>
+    <rect x="{x}" y="{y}" width="{size}" height="{bar_height}" fill="{paint.fill}" stroke="{page.ink}" stroke-width="0.8" stroke-dasharray="{paint.dashes}"/>
 
     """)
   if is_box {
-    sheet.add("<rect x='{x}' y='{y}' width='{size}' height='{bar_height}' fill='url(#stripes)'/>\n")
+    sheet.add("""
+      <rect x='{x}' y='{y}' width='{size}' height='{bar_height}' fill='url(#{paint.stripes})'/>
+
+      """)
   }
 }
 
-// Says what each kind of cell means.
+// Paints over the stripes in the middle of a box, around a number that's `needed` wide.
+fn clear_stripes(edit sheet: Page, x: Int, y: Int, size: Int, needed: Int, paint: Paint) {
+  inset = max(1, (size - needed) / 2 - 4)  // The outline is left alone.
+  sheet.add("""
+    <rect x="{x + inset}" y="{y + 5}" width="{size - 2 * inset}" height="10" fill="{paint.fill}"/>
+
+    """)
+}
+
+// Says what each kind of cell means. Each entry has a sample for each of its fates.
 pub fn draw_legend(edit sheet: Page, has_boxes: Bool) {
-  var entries: List<(Fate, Bool, Text)> = [
-    (:stays, false, "stays in the herd"),
-    (:put_back, false, "is put back"),
-    (:taken_off, false, "is taken off"),
+  var entries: List<(List<Fate>, Bool, Text)> = [
+    ([:stays], false, "stays in the herd"),
+    ([:put_back], false, "is put back"),
+    ([:taken_off], false, "is taken off"),
   ]
   if has_boxes {
-    entries.push((:stays, true, "equal boxes or units, not known at first"))
+    entries.push(
+      ([:stays, :put_back, :taken_off], true, "equal boxes or units, not known at first")
+    )
   }
 
   font = Font { size: 12, color: page.faint_ink }
   var x = page.margin
-  for (fate, is_box, meaning) in entries {
-    draw_cell(edit sheet, x, sheet.y, 24, pictures.tint(0), fate, is_box)
-    sheet.write(x + 30, sheet.y + 14, meaning, font)
-    x += font.measure(meaning) + 48
+  for (fates, is_box, meaning) in entries {
+    for fate in fates {
+      draw_cell(edit sheet, x, sheet.y, 24, paint_for(fate, 0), is_box)
+      x += 24
+    }
+
+    sheet.write(x + 6, sheet.y + 14, meaning, font)
+    x += font.measure(meaning) + 24
   }
 
   sheet.y += bar_height

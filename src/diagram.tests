@@ -41,7 +41,7 @@ fn shapes_drawn(paint: fn(edit Page)) -> List<Shape> {
 }
 
 fn is_outline(shape: Shape) -> Bool { shape.tag == "rect" and shape.get("stroke") != "" }
-fn is_stripes(shape: Shape) -> Bool { shape.get("fill") == "url(#stripes)" }
+fn is_stripes(shape: Shape) -> Bool { shape.get("fill").starts_with("url(#") }
 fn look(outline: Shape) -> Text { "{outline.get("fill")} {outline.get("stroke-dasharray")}" }
 
 // Looks a cell up in the legend, whose sample of what stays has the first herder's tint.
@@ -185,8 +185,20 @@ test "every bar of a key is drawn as its pieces say" (level: Level, seed: u32) {
 test "the legend explains the stripes only if there are boxes" {
   has_boxes = each(false, true)
   legend = drawing.sections(shapes_drawn(sheet => draw_legend(edit sheet, has_boxes)), is_outline)
-  striped = legend.filter(entry => entry.any(is_stripes)).map(entry => entry[2].text)
-  expect striped == if has_boxes { ["equal boxes or units, not known at first"] } else { [] }
+  striped = legend.filter(entry => entry.any(is_stripes))
+  words = striped.flat_map(entry => entry[2..].map(shape => shape.text))
+  expect words == if has_boxes { ["equal boxes or units, not known at first"] } else { [] }
+}
+
+test "the legend has a sample of a box of each fate, with the bars' own stripes" {
+  pieces: List<Piece> = [Piece { amount: Amount { boxes: 1 }, fate: each(Fate.all) }]
+  step = Step { heading: "", lines: [], bars: [Bar { hand: 0, label: "", pieces }], box_size: 1 }
+  [box] = drawing.sections(shapes_drawn(sheet => draw(edit sheet, 0, step)), is_outline)
+    else panic("there's one cell")
+  legend = drawing.sections(shapes_drawn(sheet => draw_legend(edit sheet, true)), is_outline)
+  expect legend.any(entry => {
+    look(entry[0]) == look(box[0]) and entry[1].get("fill") == box[1].get("fill")
+  })
 }
 
 test "in gray, the cell that Bashir puts back in hard riddle 1 isn't like the two that stay" {

@@ -46,8 +46,9 @@ test "each step has its own recap and bars, and nothing is written over" (level:
   }
 
   // The stripes of a box are defined, and the legend explains them if any are drawn.
-  expect shapes.any(shape => shape.tag == "pattern" and shape.get("id") == "stripes")
-  stripes = placed.filter(shape => shape.get("fill") == "url(#stripes)")
+  patterns = shapes.filter(shape => shape.tag == "pattern").map(shape => "url(#{shape.get("id")})")
+  stripes = placed.filter(shape => shape.get("fill").starts_with("url(#"))
+  expect stripes.all(shape => patterns.has(shape.get("fill")))
   expect stripes.any(shape => shape.number("y") < tops[0])
     == stripes.any(shape => shape.number("y") > tops[0])
 }
