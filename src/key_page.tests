@@ -52,3 +52,14 @@ test "each step has its own recap and bars, and nothing is written over" (level:
   expect stripes.any(shape => shape.number("y") < tops[0])
     == stripes.any(shape => shape.number("y") > tops[0])
 }
+
+// The lines of working beside the bars, from top to bottom.
+fn working_of(level: Level, seed: u32) -> List<Text> {
+  svg = draw(key.explain(maker.make(level, seed), cast.choose(seed, none)), "title", "footer")
+  drawing.shapes_of(svg).filter(shape => shape.is_text(body.size)).map(line => line.text)
+}
+
+test "the sums that were cut in the first easy and hard keys are each on one line" {
+  expect working_of(:easy, 1).any(line => line.contains("9 ÷ 3 = 3."))
+  expect working_of(:hard, 1).any(line => line.contains("(2 boxes + 16) ÷ 2 = 1 box + 8."))
+}
