@@ -63,3 +63,21 @@ test "the sums that were cut in the first easy and hard keys are each on one lin
   expect working_of(:easy, 1).any(line => line.contains("9 ÷ 3 = 3."))
   expect working_of(:hard, 1).any(line => line.contains("(2 boxes + 16) ÷ 2 = 1 box + 8."))
 }
+
+// Whether a word can be part of a sum or an amount. It may begin or end a bracket.
+fn is_arithmetic(word: Str) -> Bool {
+  bare = word.trim_prefix("(").trim_suffix(")")
+  bare.to_int() is not none
+    or bare is "+" | "−" | "×" | "÷" | "=" | "equal" | "box" | "boxes" | "unit" | "units"
+}
+
+test "no line of working breaks inside a sum or an amount" (level: Level, seed: u32) {
+  lines = working_of(level, seed)
+  for at in 1..lines.size {
+    // A word with punctuation after it can end a sum, but the sum can't go on from there.
+    last = lines[at - 1].words().last() else panic("no line is empty")
+    first = lines[at].words().first() else panic("no line is empty")
+    goes_on = is_arithmetic(first.trim_suffix(".").trim_suffix(",").trim_suffix(":"))
+    if is_arithmetic(last) and goes_on { panic("a line breaks in {last} {first}") }
+  }
+}

@@ -286,6 +286,14 @@ def check_key(key, story):
     assert key.table == table
 
 
+def check_sums_are_whole(lines):
+    """Each sum or amount that's found when the lines are read as one has to lie within a line."""
+    text = "\n".join(line.text for line in lines if line.size == 13)
+    term = r"\(?\d+(?: (?:equal )?(?:box(?:es)?|units?))?\)*"
+    for found in re.finditer(rf"{term}(?: [+−×÷=] {term})*", text.replace("\n", " ")):
+        assert "\n" not in text[found.start():found.end()], f"a line breaks in {found[0]}"
+
+
 def key_from_svg(lines):
     # Each heading is followed by the lines of its step. The last is the table's.
     sections = []
@@ -348,6 +356,7 @@ def check(level, seed):
     key_page, key_text = texts("key.svg"), Path("key.txt").read_text("utf-8")
     key = key_from_svg(key_page)
     check_key(key, story)
+    check_sums_are_whole(key_page)
     assert key_from_text(key_text) == key
     check_text_story(Path("story.txt").read_text("utf-8"), page, " ".join(opening), story)
 
