@@ -31,6 +31,7 @@ None.
   boxes, at most 24 to the herd, and they're measured last. No box or animal is ever cut.
 - A cell that stays has its herder's light tint, one that's put back is dark with a white number, and
   one that's taken off is white with a dashed outline. A box or unit is striped, around its number.
+- In the key's working, an amount such as "1 unit + 27" or "18 equal boxes" stays on one line too.
 - On either paper, what's on a page is centered from side to side. A key that's too long for its page
   is shrunk to fit. The story keeps its type sizes, and its working space takes the room that's left,
   or is left out if that's under 80 dots.

@@ -81,3 +81,14 @@ test "no line of working breaks inside a sum or an amount" (level: Level, seed: 
     if is_arithmetic(last) and goes_on { panic("a line breaks in {last} {first}") }
   }
 }
+
+// No herd needs more than two digits, so no real sum is wider than this one.
+test "the widest sum has a line to itself, and stops short of the bars" {
+  sum = "(88 boxes + 88) − (88 boxes + 88) = 88 boxes + 88."
+  var step = key.explain(maker.make(:easy, 1), people()).steps[0]
+  step.lines = ["Amira had {sum}"]
+  svg = draw(Key { steps: [step], answer: "", check: [] }, "title", "footer")
+  lines = drawing.shapes_of(svg).filter(shape => shape.is_text(body.size))
+  expect lines.map(line => line.text) == ["Amira had", sum]
+  expect lines[1].bounds().x + lines[1].bounds().width < page.right - diagram.width
+}

@@ -1,6 +1,7 @@
 // An SVG page that's filled from top to bottom. It's A4 at 96 dots to the inch, and what's on it is
 // shrunk if it wouldn't fit.
 import markup
+import ./phrases
 
 pub const width = 794
 pub const a4_height = 1123
@@ -42,16 +43,17 @@ pub fn Font.measure(self, text: Str) -> Int {
   (hundredths * @size * (if @is_bold { 110 } else { 100 })).ceil_div(100 * 100)
 }
 
-// Breaks a text into lines at its spaces. A word that's too wide gets a line to itself.
+// Breaks a text into lines at its spaces, but never inside a sum or an amount. A phrase that's too
+// wide gets a line to itself.
 pub fn Font.wrap(self, text: Str, room: Int) -> List<Text> {
   var lines = List<Text>(), line = ""
-  for word in text.words() {
+  for phrase in phrases.split(text) {
     if line.is_empty() {
-      line = word
-    } else if @measure("{line} {word}") <= room {
-      line.add(" {word}")
+      line = phrase
+    } else if @measure("{line} {phrase}") <= room {
+      line.add(" {phrase}")
     } else {
-      lines.push(replace(edit line, word))
+      lines.push(replace(edit line, phrase))
     }
   }
 
