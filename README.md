@@ -1,13 +1,14 @@
 # Sharing Out the Herd
 
 Makes riddles in which fractions, gifts and borrowed animals pass through several hands, and the
-original herd has to be worked out. The story is one A4 page of SVG. The key is another, and undoes
+original herd has to be worked out. The story is one page of SVG. The key is another, and undoes
 the story one event at a time, with bar diagrams.
 
     stet build -o tmp/herd
     tmp/herd --out story.svg --key key.svg     # a new riddle, with its key
     tmp/herd --level hard --seed 9 > story.svg # the same level and seed give the same riddle
     tmp/herd --level easy --animal goat --text # plain text
+    tmp/herd --paper letter > story.svg        # US Letter, and not A4
 
 | Level | Events | Herders | What's new |
 |-|-|-|-|
@@ -18,6 +19,9 @@ the story one event at a time, with bar diagrams.
 The animals are camel, goat, sheep and llama. Each page's footer gives its level and seed, so a lost
 key can be made again from those and the animal. The exit code is 2 for a wrong option, and 1 if a
 file can't be saved.
+
+`--paper` takes `a4`, which is 794 by 1123 dots, or `letter`, which is 816 by 1056. It sets the size
+of both pages, and does nothing with `--text`. The bars can be read in black and white.
 
 The pages are laid out for Helvetica, Arial or Liberation Sans. A viewer that has none of those may
 use a wider typeface, and then some lines can touch.

@@ -34,7 +34,7 @@ data SeenBar { caption: Text, cells: List<Seen>, dividers: List<Int> }
 const left_edge = 400
 
 fn shapes_drawn(paint: fn(edit Page)) -> List<Shape> {
-  var sheet = Page.new()
+  var sheet = Page.new(:a4)
   paint(edit sheet)
   shapes = drawing.shapes_of(sheet.finish("", ""))
   copy shapes[3..shapes.size - 1]  // Without the document, its title, the paper and the footer.

@@ -112,7 +112,7 @@ pub fn misplaced_text(svg: Str) -> List<Text> {
 }
 
 test "text that's off the page or on other text is found" {
-  var sheet = page.Page.new()
+  var sheet = page.Page.new(:a4)
   for (x, y, word) in [(50, 50, "one"), (60, 55, "two"), (50, 70, "three"), (780, 50, "four")] {
     sheet.write(x, y, word, Font { size: 16 })
   }

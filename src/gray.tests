@@ -16,7 +16,7 @@ const apart_for_lines = 48
 const apart_for_numbers = 128
 
 fn shapes_of_bars(step: Step) -> List<Shape> {
-  var sheet = Page.new()
+  var sheet = Page.new(:a4)
   sheet.add(diagram.stripes)
   diagram.draw(edit sheet, 0, step)
   drawing.shapes_of(sheet.finish("", ""))

@@ -1,15 +1,15 @@
 // The teacher's page: the answer, each step beside its bars, and a table to check it by.
 import ./diagram
 import ./key { Key, Step }
-import ./page { Box, Font, Page, content_width, margin }
+import ./page { Box, Font, Page, Paper, content_width, margin }
 
 const heading = Font { size: 14, is_bold: true }
 const column_width = 78
 const body = Font { size: 13 }
 
-pub fn draw(answers: Key, title: Str, footer: Str) -> Text {
+pub fn draw(answers: Key, title: Str, footer: Str, paper: Paper) -> Text {
   full_title = "Key: {title}"
-  var sheet = Page.new()
+  var sheet = Page.new(paper)
   sheet.add(diagram.stripes)
   sheet.paragraph(margin, content_width, full_title, Font { size: 24, is_bold: true })
   draw_answer(edit sheet, answers.answer)

@@ -4,9 +4,13 @@ import ./examples { people }
 import ./maker
 import ./plot { Level }
 
-test "the page has the answer, every step and every bar's total" (level: Level, seed: u32) {
+test "the page has the answer, every step and every bar's total" (
+  level: Level,
+  seed: u32,
+  paper: Paper,
+) {
   answers = key.explain(maker.make(level, seed), people())
-  words = examples.words_of(draw(answers, "title", "footer"))
+  words = examples.words_of(draw(answers, "title", "footer", paper))
   expect words.contains(answers.answer)
   for step in answers.steps {
     expect words.contains(step.heading) and words.contains(step.lines.join(" "))
@@ -16,9 +20,13 @@ test "the page has the answer, every step and every bar's total" (level: Level, 
   expect answers.check.all(row => words.contains(row.join(" ")))
 }
 
-test "each step has its own recap and bars, and nothing is written over" (level: Level, seed: u32) {
+test "each step has its own recap and bars, and nothing is written over" (
+  level: Level,
+  seed: u32,
+  paper: Paper,
+) {
   answers = key.explain(maker.make(level, seed), cast.choose(seed, none))
-  svg = draw(answers, "title", "footer")
+  svg = draw(answers, "title", "footer", paper)
   expect drawing.misplaced_text(svg) == []
 
   // A rule is drawn above each step, and above the table.
@@ -55,7 +63,7 @@ test "each step has its own recap and bars, and nothing is written over" (level:
 
 // The lines of working beside the bars, from top to bottom.
 fn working_of(level: Level, seed: u32) -> List<Text> {
-  svg = draw(key.explain(maker.make(level, seed), cast.choose(seed, none)), "title", "footer")
+  svg = draw(key.explain(maker.make(level, seed), cast.choose(seed, none)), "title", "footer", :a4)
   drawing.shapes_of(svg).filter(shape => shape.is_text(body.size)).map(line => line.text)
 }
 
@@ -87,7 +95,7 @@ test "the widest sum has a line to itself, and stops short of the bars" {
   sum = "(88 boxes + 88) − (88 boxes + 88) = 88 boxes + 88."
   var step = key.explain(maker.make(:easy, 1), people()).steps[0]
   step.lines = ["Amira had {sum}"]
-  svg = draw(Key { steps: [step], answer: "", check: [] }, "title", "footer")
+  svg = draw(Key { steps: [step], answer: "", check: [] }, "title", "footer", :a4)
   lines = drawing.shapes_of(svg).filter(shape => shape.is_text(body.size))
   expect lines.map(line => line.text) == ["Amira had", sum]
   expect lines[1].bounds().x + lines[1].bounds().width < page.right - diagram.width

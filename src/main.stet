@@ -6,6 +6,7 @@ import ./cast { Animal }
 import ./key
 import ./key_page
 import ./maker
+import ./page { Paper }
 import ./plot { Level }
 import ./story_page
 import ./wording
@@ -17,6 +18,7 @@ data Options {
   animal: Animal?,         // what's in the herd
   out: cli.File?,          // save the story here, and don't print it
   key: cli.File?,          // also save the answer key here
+  paper: Paper = :a4,      // the size of the pages
   text: Bool,              // write plain text, and not SVG
 }
 
@@ -25,7 +27,8 @@ Options is cli.Cli {
   seed as "-s --seed",
   animal as "-a --animal",
   out as "-o --out",
-  key as "-k --key"
+  key as "-k --key",
+  paper as "--paper"
 }
 
 // A random seed is kept short enough to copy from a printed page.
@@ -51,7 +54,7 @@ fn run(options: Options) {
   story: Text = if options.text {
     "{telling.plain_text()}\n{label}\n"
   } else {
-    story_page.draw(riddle.puzzle, people, label)
+    story_page.draw(riddle.puzzle, people, label, options.paper)
   }
 
   // This is asked both before and after the story is saved. A save puts a new file in place of the
@@ -68,7 +71,7 @@ fn run(options: Options) {
   answers: Text = if options.text {
     "{explained.plain_text()}\n{label}\n"
   } else {
-    key_page.draw(explained, telling.title, label)
+    key_page.draw(explained, telling.title, label, options.paper)
   }
 
   io.save_or_print(key_file.path(), add => add(answers))

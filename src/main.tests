@@ -1,5 +1,6 @@
 // These tests run the real main on a simulated machine.
 import server/scenarios { CommandResult, read_file, run_command, write_file }
+import ./drawing
 
 fn with_tool(scene: fn()) { scenarios.run(main, autostart: false, scene) }
 
@@ -84,5 +85,51 @@ test "a key that can't be saved exits with 1" with scenarios {
   with_tool(() => {
     expect run_command("-o story -k nowhere/key")
       == CommandResult { exit_code: 1, stderr: "herd: \"nowhere/key\": no such file or folder\n" }
+  })
+}
+
+test "--paper is in the help, and a wrong or missing size exits with 2" with scenarios {
+  with_tool(() => {
+    help = run_command("--help").stdout
+    expect help.contains("--paper") and help.contains("a4, letter")
+
+    result = run_command(each("--seed 1 --paper legal", "--seed 1 --paper"))
+    expect result.exit_code == 2 and result.stdout == "" and result.stderr.contains("--paper")
+  })
+}
+
+test "both pages are the size that's asked for, which is A4 by default" with scenarios {
+  with_tool(() => {
+    (options, size) = each(
+      ("--seed 1 --paper letter", [816, 1056]),
+      ("--seed 302 --paper a4", [794, 1123]),
+      ("--seed 1", [794, 1123]),
+    )
+    expect run_command("--level hard {options} --out story.svg --key key.svg") == CommandResult {}
+    for name in ["story.svg", "key.svg"] {
+      svg = read_file("./{name}") else panic("{name} is saved")
+      document = drawing.shapes_of(svg)[0]
+      expect [document.number("width"), document.number("height")] == size
+      expect svg.ends_with("</svg>\n")
+    }
+  })
+}
+
+test "the paper changes nothing in plain text" with scenarios {
+  with_tool(() => {
+    riddle = each("--level easy --seed 1", "--level medium --seed 7 --animal llama")
+    paper = each("a4", "letter")
+    plain = run_command("{riddle} --text --key plain")
+    expect plain.exit_code == 0
+    expect run_command("{riddle} --paper {paper} --text --key sized") == plain
+    expect read_file("sized") == read_file("plain")
+  })
+}
+
+test "on Letter too, the key never replaces the story" with scenarios {
+  with_tool(() => {
+    result = run_command("--seed 1 --paper letter --out page.svg --key page.svg")
+    expect result.exit_code == 1 and result.stdout == "" and result.stderr.contains("replace")
+    expect read_file("page.svg") == run_command("--seed 1 --paper letter").stdout
   })
 }

@@ -1,10 +1,16 @@
-// An SVG page that's filled from top to bottom. It's A4 at 96 dots to the inch, and what's on it is
+// An SVG page that's filled from top to bottom. What's on it is centered on the paper, and is
 // shrunk if it wouldn't fit.
 import markup
 import ./phrases
 
-pub const width = 794
-pub const a4_height = 1123
+// The sizes are in dots, at 96 to the inch.
+pub table Paper | width: Int | height: Int {
+  a4            | 794        | 1123
+  letter        | 816        | 1056
+}
+
+// Every page is laid out at this width, so that its lines break in the same places on any paper.
+pub const width = Paper.a4.width
 pub const margin = 52
 pub const right = width - margin
 pub const content_width = right - margin
@@ -62,9 +68,9 @@ pub fn Font.wrap(self, text: Str, room: Int) -> List<Text> {
 }
 
 // `y` is where the next thing goes.
-pub type Page { shapes: List<Html>, pub y: Int }
+pub type Page { pub readonly paper: Paper, shapes: List<Html>, pub y: Int }
 
-pub fn Page.new() -> Page { Page { shapes: [], y: margin } }
+pub fn Page.new(paper: Paper) -> Page { Page { paper, shapes: [], y: margin } }
 pub fn Page.add(edit self, take shape: Html) { @shapes.push(shape) }
 
 pub fn Page.write(edit self, x: Int, baseline: Int, text: Str, font: Font) {
@@ -99,14 +105,14 @@ pub fn Page.line(edit self, from_x: Int, to_x: Int, y: Int, color: Str = rule_co
 
 // Adds the footer, and returns the SVG file.
 pub fn Page.finish(take self, title: Str, footer: Str) -> Text {
-  height = max(a4_height, @y + footer_height)
+  height = max(@paper.height, @y + footer_height)
   @write(right, height - 30, footer, Font { size: 10, color: faint_ink, anchor: :end })
 
   // The view keeps the paper's shape, so a long page gets wider margins.
-  view_width = (width * height).ceil_div(a4_height)
+  view_width = (@paper.width * height).ceil_div(@paper.height)
   left = (width - view_width) / 2
   document: Html = """
-    <svg xmlns="http://www.w3.org/2000/svg" width="{width}" height="{a4_height}" viewBox="{left} 0 {view_width} {height}" font-family="Helvetica, Arial, 'Liberation Sans', sans-serif">
+    <svg xmlns="http://www.w3.org/2000/svg" width="{@paper.width}" height="{@paper.height}" viewBox="{left} 0 {view_width} {height}" font-family="Helvetica, Arial, 'Liberation Sans', sans-serif">
     <title>{title}</title>
     <rect x="{left}" width="{view_width}" height="{height}" fill="white"/>
     {@shapes}</svg>
@@ -124,8 +130,16 @@ test "wrapping keeps every word, and each line fits" (sizes: List<u8>) {
 }
 
 test "a page that's too long is shrunk onto A4" {
-  var page = Page.new()
+  var page = Page.new(:a4)
   expect page.finish("", "").contains("viewBox=\"0 0 794 1123\"")
   page.y = 2190
   expect page.finish("", "").contains("height=\"1123\" viewBox=\"-397 0 1588 2246\"")
+}
+
+test "a page is centered on Letter, and shrunk onto it if it's too long" {
+  var page = Page.new(:letter)
+  page.y = 1000
+  expect page.finish("", "").contains(`width="816" height="1056" viewBox="-11 0 816 1056"`)
+  page.y = 2056
+  expect page.finish("", "").contains(`width="816" height="1056" viewBox="-419 0 1632 2112"`)
 }

@@ -8,7 +8,7 @@ test "no two people share a color or a tint" {
 
 test "the banner shows the story's animal, and no other" {
   chosen = each(Animal.all)
-  var sheet = Page.new()
+  var sheet = Page.new(:a4)
   banner(edit sheet, 2, people(chosen))
   svg = sheet.finish("", "")
   for animal in Animal.all {

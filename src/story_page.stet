@@ -1,7 +1,7 @@
 // The pupil's page. It sees only the puzzle, so it can't give the answer away.
 import ./backward { Puzzle }
 import ./cast { Cast }
-import ./page { Box, Font, Page, content_width, margin }
+import ./page { Box, Font, Page, Paper, content_width, margin }
 import ./pictures
 import ./story { Event, Portion }
 import ./wording { Telling }
@@ -10,9 +10,9 @@ const body = Font { size: 16 }
 const event_height = 60
 const sketch_width = 196
 
-pub fn draw(puzzle: Puzzle, cast: Cast, footer: Str) -> Text {
+pub fn draw(puzzle: Puzzle, cast: Cast, footer: Str, paper: Paper) -> Text {
   telling = wording.tell(puzzle, cast)
-  var sheet = Page.new()
+  var sheet = Page.new(paper)
   sheet.paragraph(margin, content_width, telling.title, Font { size: 30, is_bold: true })
   sheet.y += 4
   pictures.banner(edit sheet, puzzle.hands(), cast)
@@ -122,7 +122,7 @@ fn draw_question(edit sheet: Page, telling: Telling, herders: [Text]) {
 // Fills what's left of the page, if there's enough to write in.
 fn draw_work_space(edit sheet: Page) {
   top = sheet.y + 12
-  height = page.a4_height - page.footer_height - top
+  height = sheet.paper.height - page.footer_height - top
   if height < 80 { return }
   sheet.panel(Box { x: margin, y: top, width: content_width, height }, "none", page.rule_color)
   hint = Font { size: 12, color: page.faint_ink, is_italic: true }

@@ -5,11 +5,12 @@ import ./maker
 import ./plot { Level }
 import ./story { Hand }
 
-test "the whole story is on one A4 page" (level: Level, seed: u32, animal: Animal) {
+test "the whole story is on one page, at its full size" (level: Level, seed: u32, animal: Animal) {
   puzzle = maker.make(level, seed).puzzle
   chosen = cast.choose(seed, animal)
-  svg = draw(puzzle, chosen, "footer")
-  expect svg.contains("viewBox=\"0 0 794 1123\"")
+  (paper, view) = each((Paper.a4, "0 0 794 1123"), (Paper.letter, "-11 0 816 1056"))
+  svg = draw(puzzle, chosen, "footer", paper)
+  expect svg.contains("viewBox=\"{view}\"")
   expect drawing.misplaced_text(svg) == []
 
   words = examples.words_of(svg)
@@ -26,7 +27,7 @@ test "a sketch says what its fraction is of" {
     facts: [:has(0, 1)],
   }
 
-  words = examples.words_of(draw(puzzle, people(), "footer"))
+  words = examples.words_of(draw(puzzle, people(), "footer", :a4))
   expect words.contains("1/2 of the original") and words.contains("2/3 of what remains and 2 more")
 }
 
@@ -93,7 +94,8 @@ test "each kind of event has its sketch" {
     share(0, 3, (1, 8), :original, extra: 4),
     share(0, 1, (3, 4), :remaining),
   ]
-  rows = read_rows(draw(Puzzle { herders: 2, events, facts: [:has(0, 1)] }, people(), "footer"))
+  rows =
+    read_rows(draw(Puzzle { herders: 2, events, facts: [:has(0, 1)] }, people(), "footer", :a4))
   expect rows.map(row => "{row.at_tail[..1]} to {row.at_head[..1]}: {row.captions.join("|")}") == [
     "B to A: 3 camels|a gift",
     "A to B: as many again|doubles the herd",
@@ -111,7 +113,7 @@ test "each arrow runs from the herd that shrinks to the one that grows, beside i
 ) {
   made = maker.make(level, seed)
   chosen = cast.choose(seed, none)
-  rows = read_rows(draw(made.puzzle, chosen, "footer"))
+  rows = read_rows(draw(made.puzzle, chosen, "footer", :a4))
   expect rows.size == made.puzzle.events.size
   for at, row in rows {
     var giver: Text = "trader", receiver: Text = "trader"
@@ -129,7 +131,7 @@ test "each arrow runs from the herd that shrinks to the one that grows, beside i
 
 test "the banner names each figure, and only the herders get a blank to fill in" {
   events: List<Event> = [gift(0, 2, 3), gift(1, 3, 2)]
-  svg = draw(Puzzle { herders: 2, events, facts: [:has(0, 1)] }, people(), "footer")
+  svg = draw(Puzzle { herders: 2, events, facts: [:has(0, 1)] }, people(), "footer", :a4)
   shapes = drawing.shapes_of(svg)
   names = shapes.filter(shape => shape.is_text(12) and people().names.has(shape.text))
   expect joined(names) == "Amira Bashir Chen Dalia"
@@ -139,3 +141,20 @@ test "the banner names each figure, and only the herders get a blank to fill in"
 
   expect examples.words_of(svg).contains("each have at the start? Amira Bashir {wording.glossary}")
 }
+
+// The top and the bottom of the working space, if there is one.
+fn work_space(level: Level, seed: u32, paper: Paper) -> (Int, Int)? {
+  svg = draw(maker.make(level, seed).puzzle, cast.choose(seed, none), "footer", paper)
+  shapes = drawing.shapes_of(svg)
+  frame = try shapes.first_where(shape => shape.tag == "rect" and shape.get("fill") == "none")
+  (frame.number("y"), frame.number("y") + frame.number("height"))
+}
+
+test "the working space takes the room that's left on the paper" (level: Level, seed: u32) {
+  (top, bottom) = work_space(level, seed, :a4) else panic("A4 always has room")
+  expect bottom == 1067
+  expect work_space(level, seed, :letter) == if top <= 920 { some((top, 1000)) } else { none }
+}
+
+expect work_space(:hard, 1, :letter) is none
+expect work_space(:hard, 3, :letter) is not none

@@ -3,7 +3,7 @@
 
 It knows only the printed words. Each story becomes linear equations in the starting herds, which
 must have exactly one solution. That is then played forward, and compared with the key.
-The same riddle is also made with --text, and has to say the same.
+The same riddle is also made with --text, and on Letter, and has to say the same.
 """
 import os
 import re
@@ -18,6 +18,7 @@ from xml.etree import ElementTree
 NUMBERS = {"just": 1, "one": 1, "twice": 2, "two": 2, "three": 3, "four": 4, "five": 5}
 COUNTING = ["one", "two", "three", "four", "five", "six", "seven", "eight"]
 PARTS = {"half": 2, "third": 3, "quarter": 4, "fifth": 5, "sixth": 6, "eighth": 8, "ninth": 9}
+HINT = "Start at the end, and work backward."
 NAME = r"[A-Z][a-z]+"
 AMOUNT = r"\(?(?:\d+ (?:box|boxes|units?)(?: \+ \d+)?|\d+)\)?"
 SHARE = (r"(?P<to>\w+) takes (?P<top>\w+) (?P<part>\w+?)s? of "
@@ -332,6 +333,24 @@ def check_text_story(text, page, opening, story):
     assert glossary in joined(page, 12) and footer == joined(page, 10) + "\n"
 
 
+def check_letter(command):
+    """On Letter, each page has the same lines in the same places, apart from its footer and the hint
+    in its working space. They're centered, and the view has the paper's shape."""
+    subprocess.run([*command, "--paper", "letter", "--out", "letter-story.svg", "--key", "letter-key.svg"],
+                   check=True, timeout=60)
+    for name in ["story.svg", "key.svg"]:
+        (*on_a4, a4_footer), (*on_letter, footer) = texts(name), texts(f"letter-{name}")
+        assert footer.text == a4_footer.text
+        assert on_letter in (on_a4, [line for line in on_a4 if line.text != HINT])
+
+        page = ElementTree.parse(f"letter-{name}").getroot()
+        left, top, width, height = map(int, page.get("viewBox").split())
+        assert (page.get("width"), page.get("height")) == ("816", "1056")
+        assert abs(width - height * 816 / 1056) < 1 and abs((52 - left) - (left + width - 742)) <= 1
+        assert top == 0 and max(line.y for line in on_letter) < footer.y < height
+        assert name == "key.svg" or height == 1056, "the story keeps its type sizes"
+
+
 def check(level, seed):
     command = [os.environ["PROGRAM"], "--level", level, "--seed", str(seed)]
     subprocess.run([*command, "--out", "story.svg", "--key", "key.svg"], check=True, timeout=60)
@@ -363,6 +382,7 @@ def check(level, seed):
     footer = f"Sharing Out the Herd: level {level}, seed {seed}"
     assert joined(page, 10) == joined(key_page, 10) == key_text.splitlines()[-1] == footer
     assert joined(key_page, 24) == f"Key: {joined(page, 30)}"
+    check_letter(command)
 
 
 seeds = int(sys.argv[1]) if len(sys.argv) > 1 else 150
