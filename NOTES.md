@@ -34,7 +34,8 @@ None.
 - In the key's working, an amount such as "1 unit + 27" or "18 equal boxes" stays on one line too.
 - On either paper, what's on a page is centered from side to side. A key that's too long for its page
   is shrunk to fit. The story keeps its type sizes, and its working space takes the room that's left,
-  or is left out if that's under 80 dots.
+  or is left out, along with the hint in it, if that's under 80 dots. Many hard stories have none on
+  Letter.
 - The animal that's chosen doesn't change the people or the numbers.
 - `--out` and `--key` replace existing files. If both pages are sent to one file, even by the
   shell's `>`, it gets the story, and the command fails. But without `--out`, a `--key` that's a

@@ -65,11 +65,15 @@ those holding.
 - How a bar is cut into parts, and the bars of "Start from the end" and "Measure a box".
 - The drawings, which are read back from the SVG: each cell's width, number and fill, and who stands
   at each end of an arrow.
-- That text stays on the page and clear of other text. This goes by the program's own estimate of a
-  line's width, and no test looks at a page in a viewer.
+- That the kinds of cell differ in gray, and that their numbers are clear (src/gray.tests). The grays
+  are worked out from the SVG's colors.
+- That no sum or amount in the key's working is cut across two lines.
+- That the paper changes no word or number, and that the story keeps its type sizes on both.
+- That text stays on the page and clear of other text, on both papers. This goes by the program's own
+  estimate of a line's width, and no test looks at a page in a viewer or prints one.
 - The options, the exit codes, the saving of files, and that neither page replaces the other.
 
 The scripts in test/ need python3. solve_pages.py reads some 450 printed stories, and solves each
 from its words by algebra. It then checks the key's answer, quotations, sentences and table against
-that solution, and that `--text` says the same as the pages. A sentence that it can't account for
-fails, so new wording needs a new pattern there.
+that solution, and that `--text` and Letter say the same as the A4 pages. A sentence that it can't
+account for fails, so new wording needs a new pattern there.
