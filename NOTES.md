@@ -1,7 +1,10 @@
 # Notes
 
 ## Open questions
-None.
+- Should the key learn to draw any herder's original herd as boxes? A teacher's story has to suit its
+  "present methods", which box only the first herder's, and only for shares that visitors take. So
+  the order of the `herder` lines can decide whether a story is refused.
+- Do É and E count as one initial? Today they don't, since the figures show them differently.
 
 ## Rules that must always hold
 1. No animal is ever split. Every fraction comes out whole, and nobody gives more than they have.
@@ -14,6 +17,11 @@ None.
 8. The paper never changes a word or a number, and nothing runs off the page or into other text on
    either paper.
 9. No sum in the key's working is cut across two lines.
+10. The pages of a teacher's story tell the teacher's people and events, in order, and any start
+    that's given is the answer.
+11. A teacher's story is refused for its numbers only if no start fits.
+
+Rules 1 to 9 hold for a teacher's story too.
 
 ## Other rules
 - A riddle asks for the starting herd of each of its one to three herders.
@@ -25,18 +33,31 @@ None.
   herders.
 - A loan is of one or two animals, and is only made when the next division needs it.
 - A riddle reveals one final fact for each herder. On the easy level, or with one herder, they're
-  plain counts. Otherwise at least one final herd has to be worked out.
-- A herder starts with at least 6 animals, and never has more than 40, 60 or 72, by level.
+  plain counts. Otherwise at least one final herd has to be worked out. A herd that ends empty is
+  simply told, unless they all do.
+- A herder starts with at least 6 animals, and never has more than 40, 60 or 72, by level. That
+  counts borrowed animals. A visitor may have more.
 - In the key, a share of the original herd that can't be undone with plain numbers is drawn as equal
   boxes, at most 24 to the herd, and they're measured last. No box or animal is ever cut.
 - A cell that stays has its herder's light tint, one that's put back is dark with a white number, and
   one that's taken off is white with a dashed outline. A box or unit is striped, around its number.
 - In the key's working, an amount such as "1 unit + 27" or "18 equal boxes" stays on one line too.
 - On either paper, what's on a page is centered from side to side. A key that's too long for its page
-  is shrunk to fit. The story keeps its type sizes, and its working space takes the room that's left,
-  or is left out, along with the hint in it, if that's under 80 dots. Many hard stories have none on
-  Letter.
+  is shrunk to fit. The story's working space takes the room that's left, or is left out, along with
+  the hint in it, if that's under 80 dots. Many hard stories have none on Letter. The story keeps its
+  type sizes, unless it's a teacher's and is too long even without that space.
+- Long names move the people in the banner, and the columns of the key's table, further apart. If
+  there's no room for that, the names take turns on two lines.
 - The animal that's chosen doesn't change the people or the numbers.
 - `--out` and `--key` replace existing files. If both pages are sent to one file, even by the
   shell's `>`, it gets the story, and the command fails. But without `--out`, a `--key` that's a
   link to where the story is printed, such as /dev/stdout, prints the key after the story.
+- A story file is read from the top, and the first line that can't follow those above it is reported.
+  So a second loan, or a wrong event after a loan, is reported on its own line, and the message names
+  the loan's line too. A loan that's still open at the end, or isn't needed, is reported where it's
+  borrowed.
+- A story file has no events if all of its lines are blank or begin with `herder`.
+- A start that's under 6 or over the level's limit breaks a rule of the numbers, and not of the file.
+- A page would replace the story file if `--out`, `--key` or the shell sends it there, by any name.
+- The order in which seeds give a story's starts depends on its events, its given starts and the
+  level, and not on its names.
