@@ -17,11 +17,12 @@ pub const glossary: Str = "An \"original herd\" is that person's herd at the ver
   + "\"What remains\" is all that's in the herd at that moment."
 
 const part_words: List<Text> = [
-  "half", "third", "quarter", "fifth", "sixth", "seventh", "eighth", "ninth",
+  "half", "third", "quarter", "fifth", "sixth", "seventh", "eighth", "ninth", "tenth",
+  "eleventh", "twelfth",
 ]
 
 const number_words: List<Text> = [
-  "one", "two", "three", "four", "five", "six", "seven", "eight", "nine",
+  "one", "two", "three", "four", "five", "six", "seven", "eight", "nine", "ten", "eleven",
 ]
 
 pub fn tell(puzzle: Puzzle, cast: Cast) -> Telling {

@@ -58,7 +58,7 @@ test "each kind of fact" {
 
 // The claim on `event_sentence` uses these words too, so it can't tell if they're wrong.
 test "every fraction that has a name is given its own" {
-  counts = ["one", "two", "three", "four", "five", "six", "seven", "eight"]
+  counts = ["one", "two", "three", "four", "five", "six", "seven", "eight", "nine", "ten", "eleven"]
   (denominator, part) = each(
     (2, "half"),
     (3, "third"),
@@ -68,6 +68,9 @@ test "every fraction that has a name is given its own" {
     (7, "seventh"),
     (8, "eighth"),
     (9, "ninth"),
+    (10, "tenth"),
+    (11, "eleventh"),
+    (12, "twelfth"),
   )
   expect fraction_words(Fraction { numerator: 1, denominator }) == "one {part}"
   for numerator in 2..denominator {
@@ -75,7 +78,7 @@ test "every fraction that has a name is given its own" {
   }
 }
 
-expect fraction_words(Fraction { numerator: 3, denominator: 10 }) == "3/10"
+expect fraction_words(Fraction { numerator: 3, denominator: 13 }) == "3/13"
 
 test "the glossary says what each basis means" {
   expect glossary
