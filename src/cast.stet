@@ -26,6 +26,9 @@ pub fn choose(seed: u32, animal: Animal?) -> Cast {
 
 pub fn Cast.name(self, hand: Hand) -> Str { @names[hand] }
 
+// The letter that stands for a person in the pictures.
+pub fn initial(name: Str) -> Char { name.chars.first() else panic("no name is empty") }
+
 // As in "1 camel" and "3 camels".
 pub fn Cast.count(self, count: Int) -> Text { count.with_noun(@animal.name, @animal.plural) }
 

@@ -458,9 +458,13 @@ pub fn Key.plain_text(self) -> Text {
   text.add("\n{check_heading}\n")
   for row in @check {
     text.add("  {row[0].pad_end(9)}")
-    for column in 1..row.size { text.add(row[column].pad_start(@check[0][column].size + 2)) }
+    for column in 1..row.size { text.add(row[column].pad_start(@column_width(column) + 2)) }
     text.add("\n")
   }
 
   text
+}
+
+fn Key.column_width(self, column: Size) -> Int {
+  @check.map(row => row[column].char_count()).max() else panic("the table has headings")
 }

@@ -128,6 +128,19 @@ test "the key as plain text" {
     """
 }
 
+test "the plain table lines up under an accented name, and under one shorter than its herd" {
+  events: List<Event> = [gift(0, 2, 60), gift(1, 2, 60)]
+  riddle = example(events, [:has(0, 5), :has(1, 1)], [65, 61, 0, 0, 0, 0])
+  named = Cast { animal: :goat, names: ["Zoë", "Élodie", "Al", "Bo", "Cy", "Di"] }
+  expect explain(riddle, named).plain_text().ends_with("""
+      After      Zoë  Élodie   Al  In all
+      the start   65      61    0     126
+      event 1      5      61   60     126
+      event 2      5       1  120     126
+
+    """)
+}
+
 // The claims are about a bar's pieces, and this is about the words and the total above it.
 test "every bar's caption is true of the herd that it names" (level: Level, seed: u32) {
   riddle = maker.make(level, seed)

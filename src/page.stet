@@ -35,15 +35,24 @@ pub fn Font.line_height(self) -> Int { @size * 14 / 10 }
 
 // Estimates how wide a text is. The viewer chooses the typeface, so this errs on the wide side.
 pub fn Font.measure(self, text: Str) -> Int {
-  var hundredths = 0
+  var hundredths = 0, begins_word = true
   for char in text.chars {
     hundredths += match char {
+      // A teacher's name may be all capitals, with no small letters to make up for the widest ones.
+      'W' if not begins_word => 95
+      'G' | 'O' | 'Q' if not begins_word => 78
       ' ' | 'i' | 'j' | 'l' | 'f' | 't' | '.' | ',' | ':' | '\'' => 29
       'r' | '(' | ')' => 35
       'm' | 'w' | 'M' | 'W' => 88
       'A'..='Z' => 72
+      'Æ' => 100
+      'æ' => 89
+      'À'..='Ö' | 'Ø'..='Þ' => 78
+      'ß' | 'ø' => 62
       else => 58
     }
+
+    begins_word = char == ' '
   }
 
   (hundredths * @size * (if @is_bold { 110 } else { 100 })).ceil_div(100 * 100)
@@ -127,6 +136,13 @@ test "wrapping keeps every word, and each line fits" (sizes: List<u8>) {
   lines = font.wrap(text, 120)
   expect lines.join(" ") == text
   expect lines.all(line => font.measure(line) <= 120)
+}
+
+// The widths are Helvetica's, in thousandths of the type size.
+test "a name of wide letters isn't measured too narrow" {
+  (letter, true_width) =
+    each(("W", 944), ("O", 778), ("Æ", 1000), ("æ", 889), ("Ö", 778), ("Ñ", 722), ("ø", 611))
+  expect Font { size: 1000 }.measure("A{letter.repeat(9)}") >= 667 + 9 * true_width
 }
 
 test "a page that's too long is shrunk onto A4" {

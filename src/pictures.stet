@@ -1,6 +1,6 @@
 // The animals, the people and the landscape.
 import markup
-import ./cast { Animal, Cast }
+import ./cast { Animal, Cast, initial }
 import ./page { Font, Page }
 import ./story { Hand }
 
@@ -71,8 +71,8 @@ fn robe(x: Int, y: Int, fill: Str) -> Html {
 
 pub fn person(edit sheet: Page, x: Int, y: Int, hand: Hand, cast: Cast) {
   sheet.add(robe(x, y, color(hand)))
-  initial = Font { size: 14, color: "white", is_bold: true, anchor: :middle }
-  sheet.write(x, y - 6, cast.name(hand)[..1], initial)
+  font = Font { size: 14, color: "white", is_bold: true, anchor: :middle }
+  sheet.write(x, y - 6, "{initial(cast.name(hand))}", font)
 }
 
 pub fn trader(edit sheet: Page, x: Int, y: Int) {

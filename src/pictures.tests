@@ -1,3 +1,4 @@
+import ./drawing
 import ./examples { people }
 import ./story
 
@@ -14,4 +15,10 @@ test "the banner shows the story's animal, and no other" {
   for animal in Animal.all {
     expect svg.contains(figure(animal).xml()) == (animal == chosen)
   }
+}
+
+test "a figure shows an accented initial whole" {
+  var sheet = Page.new(:a4)
+  person(edit sheet, 0, 0, 0, Cast { animal: :goat, names: List.filled(6, "Élodie") })
+  expect drawing.shapes_of(sheet.finish("", "")).any(shape => shape.text == "É")
 }
