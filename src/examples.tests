@@ -57,6 +57,32 @@ pub fn people(animal: Animal = :camel) -> Cast {
   Cast { animal, names: ["Amira", "Bashir", "Chen", "Dalia", "Emeka", "Farid"] }
 }
 
+// Six people whose names have 2 to 10 letters, which are narrow, ordinary or as wide as can be.
+pub fn people_named(sizes: [u8; 6], widths: [u8; 6]) -> Cast {
+  initials = ["Æ", "W", "M", "Ö", "Q", "I"]
+  letters = ["i", "n", "m", "W", "Æ"]
+  names = List.filled_by(6, hand => {
+    initials[hand] + letters[widths[hand] % 5].repeat(1 + sizes[hand] % 9)
+  })
+
+  Cast { animal: :camel, names }
+}
+
+pub fn widest_people() -> Cast { people_named([8; 6], [4; 6]) }
+
+// Seven events with long sentences, among three herders who start with 59, 36 and 12.
+pub fn longest_story() -> List<Event> {
+  [
+    gift(1, 0, 11),
+    borrow(0, 2),
+    share(0, 1, (5, 12), :remaining, extra: 10, borrowed: 2),
+    share(0, 3, (1, 2), :remaining, extra: 4, borrowed: 2),
+    share(0, 4, (5, 12), :remaining, extra: 1, borrowed: 2),
+    share(2, 5, (11, 12), :original, extra: 1),
+    repay(0, 2),
+  ]
+}
+
 // All the text on an SVG page, in order, with a space between lines.
 pub fn words_of(svg: Str) -> Text {
   lines = svg.split_text("</text>").map(before => before.cut_last('>').1 else "")

@@ -5,6 +5,8 @@ import ./page { Box, Font, Page, Paper, content_width, margin }
 
 const heading = Font { size: 14, is_bold: true }
 const column_width = 78
+const last_column = page.right - 36  // The furthest that a column is centered.
+const row_height = 17
 const body = Font { size: 13 }
 
 pub fn draw(answers: Key, title: Str, footer: Str, paper: Paper) -> Text {
@@ -58,18 +60,23 @@ fn draw_check(edit sheet: Page, rows: [List<Text>]) {
   sheet.y += 5
   sheet.paragraph(margin, content_width, key.check_heading, heading)
 
+  headings = rows.first() else return
+  first = margin + 30 + column_width
+  columns = Font { size: 12, is_bold: true }.spread(headings[1..], first, column_width, last_column)
   for at, row in rows {
+    lines = if at == 0 { columns.lines } else { 1 }
+    height = lines * row_height
     if at % 2 == 0 {
-      sheet.panel(Box { x: margin, y: sheet.y, width: content_width, height: 17 }, page.sand)
+      sheet.panel(Box { x: margin, y: sheet.y, width: content_width, height }, page.sand)
     }
 
     font = Font { size: 12, is_bold: at == 0 }
     sheet.write(margin + 8, sheet.y + 13, row[0], font)
-    for column in 1..row.size {
-      x = margin + 30 + column * column_width
-      sheet.write(x, sheet.y + 13, row[column], Font { ..font, anchor: :middle })
+    for column, cell in row[1..] {
+      baseline = sheet.y + 13 + column % lines * row_height
+      sheet.write(columns.centers[column], baseline, cell, Font { ..font, anchor: :middle })
     }
 
-    sheet.y += 17
+    sheet.y += height
   }
 }

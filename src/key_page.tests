@@ -1,8 +1,10 @@
-import ./cast
+import ./backward { Puzzle }
+import ./cast { Cast }
 import ./drawing
 import ./examples { people }
 import ./maker
 import ./plot { Level }
+import ./riddle { Riddle }
 
 test "the page has the answer, every step and every bar's total" (
   level: Level,
@@ -99,4 +101,32 @@ test "the widest sum has a line to itself, and stops short of the bars" {
   lines = drawing.shapes_of(svg).filter(shape => shape.is_text(body.size))
   expect lines.map(line => line.text) == ["Amira had", sum]
   expect lines[1].bounds().x + lines[1].bounds().width < page.right - diagram.width
+}
+
+fn expect_room_for(named: Cast, paper: Paper) {
+  puzzle = Puzzle {
+    herders: 3,
+    events: examples.longest_story(),
+    facts: [:has(1, 65), :has(2, 0), :together(69)],
+  }
+
+  made = Riddle.of(puzzle, [59, 36, 12, 0, 0, 0]) else panic("it's a riddle")
+  answers = key.explain(made, named)
+  svg = draw(answers, "{named.name(0)} and the Borrowed Camels", "footer", paper)
+  expect drawing.misplaced_text(svg) == []
+
+  // Each of the table's numbers is right below its heading.
+  shapes = drawing.shapes_of(svg)
+  cells = shapes.filter(shape => shape.is_text(12) and shape.get("text-anchor") == "middle")
+  for column, title in answers.check[0][1..] {
+    own = cells.filter(cell => cell.number("x") == cells[column].number("x"))
+    expect own.map(cell => cell.text) == answers.check.map(row => row[column + 1])
+    expect own[0].text == title and own[0].number("x") < page.right - 30
+  }
+}
+
+test "the widest names have room" { expect_room_for(examples.widest_people(), each(Paper.all)) }
+
+test "any mix of names has room" (sizes: [u8; 6], widths: [u8; 6], paper: Paper) {
+  expect_room_for(examples.people_named(sizes, widths), paper)
 }

@@ -76,6 +76,35 @@ pub fn Font.wrap(self, text: Str, room: Int) -> List<Text> {
   lines
 }
 
+// Where a row of labels goes. If there are two `lines`, the labels take turns on them.
+pub data Spread { centers: List<Int>, lines: Int }
+
+// Centers the labels `step` apart from `first` on, or further apart where they'd touch. It takes
+// two lines if the last would otherwise be centered beyond `last`.
+pub fn Font.spread(self, labels: [Text], first: Int, step: Int, last: Int) -> Spread {
+  widths = labels.map(label => @measure(label))
+  one_line = spread_over(1, widths, first, step)
+  if one_line.centers.all(center => center <= last) { return one_line }
+  spread_over(2, widths, first, step)
+}
+
+const label_gap = 8
+
+fn spread_over(lines: Int, widths: [Int], first: Int, step: Int) -> Spread {
+  var centers = List<Int>()
+  for at, label_width in widths {
+    var center = if at == 0 { first } else { centers[at - 1] + step }
+    if at >= lines {
+      neighbor = at - lines
+      center = max(center, centers[neighbor] + (widths[neighbor] + label_width) / 2 + label_gap)
+    }
+
+    centers.push(center)
+  }
+
+  Spread { centers, lines }
+}
+
 // `y` is where the next thing goes.
 pub type Page { pub readonly paper: Paper, shapes: List<Html>, pub y: Int }
 
@@ -136,6 +165,13 @@ test "wrapping keeps every word, and each line fits" (sizes: List<u8>) {
   lines = font.wrap(text, 120)
   expect lines.join(" ") == text
   expect lines.all(line => font.measure(line) <= 120)
+}
+
+test "labels move apart only where they'd touch, and take two lines only if they must" {
+  labels: List<Text> = ["x", "x", "x".repeat(10), "x".repeat(10)]
+  font = Font { size: 10 }
+  expect font.spread(labels, 0, 45, 156) == Spread { centers: [0, 45, 90, 156], lines: 1 }
+  expect font.spread(labels, 0, 45, 155) == Spread { centers: [0, 45, 90, 135], lines: 2 }
 }
 
 // The widths are Helvetica's, in thousandths of the type size.

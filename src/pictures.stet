@@ -82,6 +82,7 @@ pub fn trader(edit sheet: Page, x: Int, y: Int) {
 }
 
 pub const banner_height = 140
+const name_height = 14
 
 // Draws the people in front of a herd. The herd runs off the edge, so that nobody counts it.
 pub fn banner(edit sheet: Page, hands: Int, cast: Cast) {
@@ -92,10 +93,15 @@ pub fn banner(edit sheet: Page, hands: Int, cast: Cast) {
     :llama => ("#e2ecf6", "#b4bfd0", "#b9c58f")
   }
 
+  // The herd makes way for long names, but some of it always shows.
+  (names, font) = (cast.names[..hands], Font { size: 12, anchor: :middle })
+  row = font.spread(names, max(34, font.measure(names[0]) / 2 + 6), 50, 480)
+  shift = max(0, row.centers[hands - 1] + font.measure(names[hands - 1]) / 2 - 310)
+
   // Each animal's place and size, which is in percent.
   back = [(300, 82, 42), (395, 72, 38), (492, 66, 38), (596, 62, 36)]
   front = [(375, 132, 80), (470, 127, 74), (570, 133, 84), (675, 128, 78)]
-  herd = (back[..] + front).map(((x, y, size)) => placed(cast.animal, x, y, size))
+  herd = (back[..] + front).map(((x, y, size)) => placed(cast.animal, x + shift, y, size))
   sheet.add("""
     <svg x="{page.margin}" y="{sheet.y}" width="{page.content_width}" height="{banner_height}">
     <path d="M0 0h700v140h-700z" fill="{sky}"/><circle cx="255" cy="36" r="20" fill="#f6c453"/>
@@ -105,10 +111,11 @@ pub fn banner(edit sheet: Page, hands: Int, cast: Cast) {
 
     """)
 
-  for hand in 0..hands {
-    x = page.margin + 34 + hand * 50
-    person(edit sheet, x, sheet.y + 114, hand, cast)
-    sheet.write(x, sheet.y + 129, cast.name(hand), Font { size: 12, anchor: :middle })
+  feet = sheet.y + 114 - (row.lines - 1) * name_height
+  for hand, name in names {
+    x = page.margin + row.centers[hand]
+    person(edit sheet, x, feet, hand, cast)
+    sheet.write(x, feet + 15 + hand % row.lines * name_height, name, font)
   }
 
   sheet.y += banner_height

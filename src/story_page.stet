@@ -9,6 +9,7 @@ import ./wording { Telling }
 const body = Font { size: 16 }
 const event_height = 60
 const sketch_width = 196
+const shortest_blank = 50
 
 pub fn draw(puzzle: Puzzle, cast: Cast, footer: Str, paper: Paper) -> Text {
   telling = wording.tell(puzzle, cast)
@@ -94,14 +95,13 @@ fn captions(portion: Portion, cast: Cast) -> (Text, Text) {
 }
 
 fn draw_facts(edit sheet: Page, telling: Telling) {
-  height = telling.facts.size * body.line_height() + 22
+  room = content_width - 136
+  height = telling.facts.sum(fact => body.wrap(fact, room).size) * body.line_height() + 22
   sheet.y += 4
   sheet.panel(Box { x: margin, y: sheet.y, width: content_width, height }, page.sand)
   sheet.y += 11
   sheet.write(margin + 16, sheet.y + body.size, "At the end", Font { ..body, is_bold: true })
-  for fact in telling.facts {
-    sheet.paragraph(margin + 120, content_width - 136, fact, body)
-  }
+  for fact in telling.facts { sheet.paragraph(margin + 120, room, fact, body) }
 
   sheet.y += 26
 }
@@ -109,10 +109,13 @@ fn draw_facts(edit sheet: Page, telling: Telling) {
 fn draw_question(edit sheet: Page, telling: Telling, herders: [Text]) {
   sheet.paragraph(margin, content_width, telling.question, Font { size: 17, is_bold: true })
   sheet.y += 30
-  for at, name in herders {
-    x = margin + at * 190
+  var x = margin
+  for name in herders {
+    blank = x + body.measure(name) + 6
+    end = max(x + 150, blank + shortest_blank)
     sheet.write(x, sheet.y, name, body)
-    sheet.line(x + body.measure(name) + 6, x + 150, sheet.y + 2, page.ink)
+    sheet.line(blank, end, sheet.y + 2, page.ink)
+    x = max(x + 190, end + 16)
   }
 
   sheet.y += 16

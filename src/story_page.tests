@@ -158,3 +158,64 @@ test "the working space takes the room that's left on the paper" (level: Level, 
 
 expect work_space(:hard, 1, :letter) is none
 expect work_space(:hard, 3, :letter) is not none
+
+fn longest_page(named: Cast, paper: Paper) -> Text {
+  puzzle = Puzzle {
+    herders: 3,
+    events: examples.longest_story(),
+    facts: [:has(1, 65), :has(2, 0), :together(69)],
+  }
+
+  draw(puzzle, named, "footer", paper)
+}
+
+fn expect_room_for(named: Cast, paper: Paper) {
+  svg = longest_page(named, paper)
+  expect drawing.misplaced_text(svg) == []
+
+  shapes = drawing.shapes_of(svg)
+  for line in shapes.filter(shape => shape.tag == "text").map(line => line.bounds()) {
+    expect margin <= line.x and line.x + line.width <= page.right
+  }
+
+  names = shapes.filter(shape => shape.is_text(12) and named.names.has(shape.text))
+  expect names.map(name => name.text) == named.names
+  for hand, name in names {
+    expect figure_near(shapes, name.number("x"), name.number("y") - 35)
+      == "{named.name(hand).char_list()[0]} {pictures.color(hand)}"
+  }
+
+  // The facts are inside their panel, and each herder has a blank that's clear of every name.
+  panel = shapes.find_where(shape => shape.get("fill") == page.sand) else panic("there's a panel")
+  question = shapes.find_where(shape => shape.is_text(17)) else panic("there's a question")
+  bottom = shapes[panel].number("y") + shapes[panel].number("height")
+  expect shapes[panel + 1..question].all(fact => fact.number("y") + 8 < bottom)
+
+  blanks = shapes[question..].filter(shape => shape.get("stroke") == page.ink)
+  herders = shapes[question..].filter(shape => shape.is_text(16))
+  expect blanks.size == 3
+  for blank in blanks {
+    [from, y, to] = blank.numbers("d") else panic("a blank is a line")
+    room = Box { x: from, y: y - 16, width: to - from, height: 16 }
+    expect room.width >= 50 and to <= page.right
+    expect not herders.any(name => drawing.overlap(name.bounds(), room))
+  }
+}
+
+test "the widest names have room" { expect_room_for(examples.widest_people(), each(Paper.all)) }
+
+test "any mix of names has room" (sizes: [u8; 6], widths: [u8; 6], paper: Paper) {
+  expect_room_for(examples.people_named(sizes, widths), paper)
+}
+
+test "a story is shrunk only on a paper that's too short for it" {
+  view = drawing.shapes_of(longest_page(people(), :a4))[0].numbers("viewBox")
+  expect view == [0, 0, 794, 1123]
+
+  // What's last on a shrunk page is the glossary, just above the footer.
+  shapes = drawing.shapes_of(longest_page(examples.widest_people(), :letter))
+  [.., glossary, footer] = shapes else panic("the page has text")
+  expect shapes[0].numbers("viewBox")[3] > 1056
+  expect wording.glossary.ends_with(glossary.text)
+  expect footer.number("y") - glossary.number("y") <= 30
+}
