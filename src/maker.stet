@@ -5,7 +5,7 @@ import ./backward { Puzzle }
 import ./facts { Comparison, Fact, Herders }
 import ./plot { Level, Outline }
 import ./riddle { Riddle }
-import ./story { Event, Herds, Stage, max_hands }
+import ./story { Event, Hand, Herds, Stage, max_hands }
 
 const smallest_herd = 6
 const largest_multiple = 4  // "Four times as many" is still easy to draw.
@@ -101,13 +101,20 @@ fn multiple(herd: Int, smallest: Int) -> Int? {
 }
 
 // Starts with more facts than are needed, and drops each that the others can do without.
-fn choose_facts(herds: Herds, herders: Herders, level: Level, edit rng: Rng) -> List<Fact> {
-  var counts = List.filled_by(herders, herder => Fact.has(herder, herds[herder]))
+pub fn choose_facts(herds: Herds, herders: Herders, level: Level, edit rng: Rng) -> List<Fact> {
+  var counts = plain_counts(herds, herders)
   if level == :easy or herders == 1 { return counts }
 
+  // An empty herd is simply told, since the key couldn't draw it as a unit beside other animals.
+  total = herds[..herders].sum()
+  var puzzling = List<Hand>()
+  for herder in 0..herders {
+    if herds[herder] > 0 or total == 0 { puzzling.push(herder) }
+  }
+
   // With one count withheld, there's always a final herd to work out.
-  _ = counts.remove(rng.below(herders))
-  candidates = comparisons(herds[..herders]) + counts + [Fact.together(herds[..herders].sum())]
+  _ = counts.remove(puzzling[rng.below(puzzling.size)])
+  candidates = comparisons(herds, puzzling) + counts + [Fact.together(total)]
 
   var told = candidates, turns = candidates
   rng.shuffle(edit turns)
@@ -119,12 +126,17 @@ fn choose_facts(herds: Herds, herders: Herders, level: Level, edit rng: Rng) -> 
   told
 }
 
-// Compares each herd with the smallest.
-fn comparisons(herds: [Int]) -> List<Fact> {
-  other = herds.find_min_by(herd => herd) else panic("there's a herder")
+pub fn plain_counts(herds: Herds, herders: Herders) -> List<Fact> {
+  List.filled_by(herders, herder => Fact.has(herder, herds[herder]))
+}
+
+// Compares each of these people's herds with the smallest.
+fn comparisons(herds: Herds, people: [Hand]) -> List<Fact> {
+  other = people.min_by(who => herds[who]) else panic("there's a herder")
   var found = List<Fact>()
-  for who, herd in herds {
+  for who in people {
     if who == other { continue }
+    herd = herds[who]
     found.push(
       :compared(
         if multiple(herd, herds[other]) is some(times) {
