@@ -1,0 +1,219 @@
+// Reads a teacher's story file. It checks the file's rules, and knows nothing of herd sizes.
+import ./cast { initial }
+import ./facts { Herders }
+import ./story { Basis, Count, Event, Fraction, Hand, Loan, Portion, Share, Transfer, max_hands }
+
+const max_herders = 3
+const max_events = 7
+const largest_denominator = 12
+const largest_gift = 72
+const largest_loan = 2
+
+// `line` is where the herder stands in the file, counting from 1.
+pub data Herder { start: Size?, line: Int }
+
+// A teacher's story. `names` has the herders' and then the visitors', and `lines` has each event's.
+pub data Script { names: List<Text>, herders: List<Herder>, events: List<Event>, lines: List<Int> }
+  where 1 <= herders.size <= max_herders
+
+pub fn Script.herder_count(self) -> Herders { @herders.size }
+
+// Why a story gets no pages, in words for the teacher.
+pub data Refusal { message: Text }
+
+pub fn at_line(line: Int, problem: Str) -> Refusal { Refusal { message: "line {line}: {problem}" } }
+
+// Whether any line is meant as an event, even if it has a mistake.
+pub fn has_events(text: Str) -> Bool {
+  text.lines().any(line => line.words().first() is some(word) and word != "herder")
+}
+
+pub fn parse(text: Str) -> Script {
+  require has_events(text)
+
+  var reader = Reader {}
+  for at, line in text.lines() {
+    reader.read(line.words().list(), at + 1) catch Mistake(mistake) {
+      fail at_line(at + 1, mistake.problem)
+    }
+  }
+
+  if reader.debt is some(debt) { fail at_line(debt.line, "this loan is never repaid") }
+  Script {
+    names: reader.names,
+    herders: reader.herders,
+    events: reader.events,
+    lines: reader.lines,
+  }
+}
+
+// What's wrong with the line that's being read.
+data Mistake { problem: Text }
+
+fn mistake(take problem: Text) -> Mistake { Mistake { problem } }
+
+// A loan that's still open, and the line where it was borrowed.
+data Debt { loan: Loan, line: Int }
+
+// What the lines so far have said.
+type Reader {
+  names: List<Text> = [],
+  herders: List<Herder> = [],
+  events: List<Event> = [],
+  lines: List<Int> = [],
+  debt: Debt? = none,
+}
+
+fn Reader.read(edit self, words: [Str], line: Int) {
+  match words {
+    [] => {}
+    ["herder", name] => @add_herder(name, Herder { start: none, line })
+    ["herder", name, digits] => {
+      // A start that's too large to count is over the level's limit, like any other that's large.
+      start = digits.parse_size_clamped() else fail mistake("a start has to be a whole number")
+      @add_herder(name, Herder { start, line })
+    }
+    ["herder", ..] => fail mistake(`a herder is written like "herder Omar" or "herder Omar 17"`)
+    else => @add_event(words, line)
+  }
+}
+
+fn Reader.add_herder(edit self, name: Str, herder: Herder) {
+  if not @events.is_empty() { fail mistake("the herders have to come before the events") }
+  if @herders.size == max_herders { fail mistake("a story has at most {max_herders} herders") }
+  if @names.has(name) { fail mistake("{name} is already a herder") }
+  _ = @person(name)
+  @herders.push(herder)
+}
+
+fn Reader.add_event(edit self, words: [Str], line: Int) {
+  if @herders.is_empty() {
+    fail mistake(`a story begins with a herder, as in "herder Omar"`)
+  }
+
+  if @events.size == max_events { fail mistake("a story has at most {max_events} events") }
+
+  event = @event(words)
+  if @debt is some(debt) and @events.last() is some(:borrow(_)) {
+    borrower = debt.loan.borrower
+    if not (event is :transfer(Transfer { from, portion: :share(_), .. }) and from == borrower) {
+      fail mistake(
+        "the loan on line {debt.line} has to be followed by a share of {@names[borrower]}'s herd"
+      )
+    }
+  }
+
+  match event {
+    :borrow(loan) => @debt = Debt { loan, line }
+    :repay(_) => @debt = none
+    :transfer(_) => {}
+  }
+
+  @events.push(event)
+  @lines.push(line)
+}
+
+const event_forms: Str = `an event is written like "Omar gives Zoë 7", "Zoë doubles Omar", `
+  + `"Omar borrows 1", "Omar repays", "Lucy takes 1/3 of Omar's original" or `
+  + `"Lucy takes 2/5 of Omar's remainder and 2 more"`
+
+fn Reader.event(edit self, words: [Str]) -> Event {
+  match words {
+    [giver, "gives", receiver, digits] => {
+      from = @herder(giver)
+      transfer(from, @person(receiver), :gift(count(digits, "a gift", largest_gift)))
+    }
+    [giver, "doubles", receiver] => transfer(@herder(giver), @herder(receiver), :double)
+    [taker, "takes", part, "of", owner, whole] => @share(taker, part, owner, whole, 0)
+    [taker, "takes", part, "of", owner, whole, "and", digits, "more"] => {
+      @share(taker, part, owner, whole, count(digits, "an extra", largest_gift))
+    }
+    [name, "borrows", digits] => {
+      if @debt is some(debt) {
+        fail mistake("the loan on line {debt.line} has to be repaid before any other")
+      }
+
+      :borrow(Loan { borrower: @herder(name), count: count(digits, "a loan", largest_loan) })
+    }
+    [name, "repays"] => :repay(@loan_of(@herder(name)) else fail mistake("{name} has no loan"))
+    else => fail mistake(event_forms)
+  }
+}
+
+fn Reader.share(edit self, taker: Str, part: Str, owner: Str, whole: Str, extra: Size) -> Event {
+  to = @person(taker)
+  from = @herder(
+    owner.strip_suffix("'s")
+      else fail mistake("{owner} has to end in 's, with a straight apostrophe")
+  )
+  basis: Basis = match whole {
+    "original" => :original
+    "remainder" => if story.is_untouched(@events, from) { :original } else { :remaining }
+    else => fail mistake("a share is of {owner} original or of {owner} remainder")
+  }
+
+  borrowed = if @loan_of(from) is some(loan) { loan.count } else { 0 }
+  transfer(from, to, :share(Share { fraction: fraction(part), basis, extra, borrowed }))
+}
+
+fn Reader.loan_of(self, herder: Hand) -> Loan? {
+  debt = try @debt
+  if debt.loan.borrower == herder { debt.loan } else { none }
+}
+
+fn Reader.herder(self, name: Str) -> Hand {
+  check_name(name)
+  @names[..@herders.size].find_where(known => known == name)
+    else fail mistake("{name} isn't a herder, and a visitor only receives gifts and shares")
+}
+
+// Anyone who hasn't appeared yet joins the story.
+fn Reader.person(edit self, name: Str) -> Hand {
+  if @names.find_where(known => known == name) is some(hand) { return hand }
+
+  check_name(name)
+  if @names.size == max_hands { fail mistake("a story has at most {max_hands} people") }
+  if @names.first_where(known => initial(known) == initial(name)) is some(known) {
+    fail mistake("{known} and {name} share an initial")
+  }
+
+  @names.push(name)
+  @names.size - 1
+}
+
+fn check_name(name: Str) {
+  letters = name.char_list()
+  is_name = 2 <= letters.size <= 10
+    and is_capital(letters[0])
+    and letters.all(letter => is_capital(letter) or is_small(letter))
+  if not is_name {
+    fail mistake("{name} isn't a name, which has 2 to 10 letters and begins with a capital")
+  }
+}
+
+// The gaps are × and ÷.
+fn is_capital(letter: Char) -> Bool { letter is 'A'..='Z' | 'À'..='Ö' | 'Ø'..='Þ' }
+fn is_small(letter: Char) -> Bool { letter is 'a'..='z' | 'ß'..='ö' | 'ø'..='ÿ' }
+
+fn transfer(from: Hand, to: Hand, portion: Portion) -> Event {
+  if from == to { fail mistake("nobody gives to themselves") }
+  :transfer(Transfer { from, to, portion })
+}
+
+fn count(digits: Str, what: Str, largest: Int) -> Int {
+  if digits.parse_digits(10) is some(number) and 1 <= number <= largest { return number }
+  fail mistake("{what} has to be a whole number from 1 to {largest}")
+}
+
+fn fraction(word: Str) -> Fraction {
+  (top, bottom) = word.cut('/')
+  (some(numerator), some(denominator)) = (top.parse_size_clamped(), bottom?.parse_size_clamped())
+    else fail mistake("{word} isn't a fraction, such as 2/5")
+  if denominator > largest_denominator {
+    fail mistake("{word} has a denominator over {largest_denominator}")
+  }
+
+  if not (0 < numerator < denominator) { fail mistake("{word} isn't between 0 and 1") }
+  if numerator.gcd(denominator) != 1 { fail mistake("{word} isn't in lowest terms") }
+  Fraction { numerator, denominator }
+}

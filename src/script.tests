@@ -1,0 +1,160 @@
+import ./examples { borrow, double, gift, repay, share }
+
+// The file has a line for each part between bars.
+fn parsed(lines: Str) -> Script { parse(lines.replace("|", "\n")) }
+
+fn complaint(lines: Str) -> Text {
+  _ = parsed(lines) catch refusal { return refusal.message }
+  "none"
+}
+
+test "every form is read, with its line" {
+  text = "\u{feff}herder Omar 17\r\n herder  Zoë\r\n\r\nOmar gives Zoë 7\n \t\nZoë doubles Omar\n"
+    + "Omar borrows 1\nLucy takes 1/3 of Omar's original\n"
+    + "Ben takes 2/5 of Omar's remainder and 2 more \nLucy takes 11/12 of Zoë's remainder\nOmar repays"
+  expect parse(text) == Script {
+    names: ["Omar", "Zoë", "Lucy", "Ben"],
+    herders: [Herder { start: 17, line: 1 }, Herder { start: none, line: 2 }],
+    events: [
+      gift(0, 1, 7),
+      double(1, 0),
+      borrow(0, 1),
+      share(0, 2, (1, 3), :original, borrowed: 1),
+      share(0, 3, (2, 5), :remaining, extra: 2, borrowed: 1),
+      share(1, 2, (11, 12), :remaining),
+      repay(0, 1),
+    ],
+    lines: [4, 6, 7, 8, 9, 10, 11],
+  }
+}
+
+test "the remainder of an untouched herd is the original herd, even with a loan" {
+  events = parsed(
+    "herder Al|Al borrows 2|Bo takes 1/3 of Al's remainder|Al repays|Bo takes 1/2 of Al's remainder"
+  ).events
+  expect events[1] == share(0, 1, (1, 3), :original, borrowed: 2)
+  expect events[3] == share(0, 1, (1, 2), :remaining)
+}
+
+expect not has_events("") and not has_events("\u{feff}herder Omar\r\n\r\n herder 7 of 9")
+expect has_events("herder Omar\nOmar dances")
+
+test "a name has 2 to 10 letters, and begins with a capital" {
+  for name in ["Al", "Maximilian", "McKay", "ÀÖØÞßöøÿzZ", "Þór"] {
+    expect parsed("herder Bo|Bo gives {name} 1").names == ["Bo", name]
+  }
+
+  name =
+    each("A", "Maximiliana", "al", "élodie", "ßa", "ÿa", "×a", "A÷", "A×", "A1", "O'Neil", "Aā")
+  problem = "{name} isn't a name, which has 2 to 10 letters and begins with a capital"
+  expect complaint("herder {name}|Bo repays") == "line 1: {problem}"
+  expect complaint("herder Bo|Bo gives {name} 1") == "line 2: {problem}"
+}
+
+test "each limit can be reached" {
+  expect complaint(
+    "herder Al 0|herder Bo 99999999999999999999|herder Cy|Al gives Di 72|Al gives Ed 1|Al borrows 2|"
+      + "Éva takes 1/12 of Al's original and 72 more|Al repays|Al doubles Bo|Al gives Di 1"
+  ) == "none"
+}
+
+test "a line that breaks a rule of the herders is named" {
+  (lines, message) = each(
+    ("Al gives Bo 1|herder Al", `line 1: a story begins with a herder, as in "herder Omar"`),
+    ("herder Al|Al gives Bo 1|herder Cy", "line 3: the herders have to come before the events"),
+    ("herder Al|herder Bo|herder Cy|herder Di", "line 4: a story has at most 3 herders"),
+    ("herder Al||herder Al", "line 3: Al is already a herder"),
+    ("herder Al|herder Ann", "line 2: Al and Ann share an initial"),
+    ("herder Al -7", "line 1: a start has to be a whole number"),
+    ("herder", `line 1: a herder is written like "herder Omar" or "herder Omar 17"`),
+    ("herder Al 7 goats", `line 1: a herder is written like "herder Omar" or "herder Omar 17"`),
+  )
+  expect complaint("{lines}|Al gives Bo 1") == message
+}
+
+const only_receives: Str = "Cy isn't a herder, and a visitor only receives gifts and shares"
+
+test "an event that breaks a rule is named" {
+  cases: List<(Str, Str)> = [
+    ("Al dances", event_forms),
+    ("Al gives Bo", event_forms),
+    ("Bo takes 1/2 of Al's original and 2", event_forms),
+    ("Cy gives Al 1", only_receives),
+    ("Al doubles Cy", only_receives),
+    ("Cy doubles Al", only_receives),
+    ("Cy borrows 1", only_receives),
+    ("Al takes 1/2 of Cy's remainder", only_receives),
+    ("Al gives Al 1", "nobody gives to themselves"),
+    ("Al doubles Al", "nobody gives to themselves"),
+    ("Al takes 1/2 of Al's original", "nobody gives to themselves"),
+    ("Al gives Cleo 1", "Cy and Cleo share an initial"),
+    ("Al gives Bo 0", "a gift has to be a whole number from 1 to 72"),
+    ("Al gives Bo 73", "a gift has to be a whole number from 1 to 72"),
+    ("Al gives Bo +1", "a gift has to be a whole number from 1 to 72"),
+    ("Bo takes 1/2 of Al's original and 0 more", "an extra has to be a whole number from 1 to 72"),
+    ("Bo takes 1/2 of Al's original and 73 more", "an extra has to be a whole number from 1 to 72"),
+    ("Al borrows 0", "a loan has to be a whole number from 1 to 2"),
+    ("Al borrows 3", "a loan has to be a whole number from 1 to 2"),
+    ("Al repays", "Al has no loan"),
+    ("Bo takes half of Al's original", "half isn't a fraction, such as 2/5"),
+    ("Bo takes 0/3 of Al's original", "0/3 isn't between 0 and 1"),
+    ("Bo takes 1/1 of Al's original", "1/1 isn't between 0 and 1"),
+    ("Bo takes 1/0 of Al's original", "1/0 isn't between 0 and 1"),
+    ("Bo takes 2/4 of Al's original", "2/4 isn't in lowest terms"),
+    ("Bo takes 1/13 of Al's original", "1/13 has a denominator over 12"),
+    ("Bo takes 1/2 of Al’s original", "Al’s has to end in 's, with a straight apostrophe"),
+    ("Bo takes 1/2 of Al's herd", "a share is of Al's original or of Al's remainder"),
+  ]
+  for (line, problem) in cases {
+    expect complaint("herder Al|herder Bo|Al gives Cy 1||{line}|Al sings") == "line 5: {problem}"
+  }
+}
+
+test "there are at most six people and seven events" {
+  gifts = ["Bo", "Cy", "Di", "Ed", "Flo", "Gus"].map(name => "|Al gives {name} 1").join("")
+  expect complaint("herder Al{gifts}") == "line 7: a story has at most 6 people"
+  expect complaint("herder Al{"|Al gives Bo 1".repeat(8)}")
+    == "line 9: a story has at most 7 events"
+}
+
+test "a loan is followed by a share of the borrower's herd, and is repaid by the borrower" {
+  opening = "herder Al|herder Bo|Al borrows 1"
+  for line in ["Al gives Bo 1", "Al repays", "Al takes 1/2 of Bo's original"] {
+    expect complaint("{opening}|{line}")
+      == "line 4: the loan on line 3 has to be followed by a share of Al's herd"
+  }
+
+  shared = "{opening}|Bo takes 1/2 of Al's original"
+  expect complaint(opening) == "line 3: this loan is never repaid"
+  expect complaint(shared) == "line 3: this loan is never repaid"
+  expect complaint("{shared}|Bo repays") == "line 5: Bo has no loan"
+  expect complaint("{shared}|Bo borrows 1")
+    == "line 5: the loan on line 3 has to be repaid before any other"
+  expect complaint("{shared}|Al repays|Bo borrows 2|Al takes 1/3 of Bo's remainder|Bo repays")
+    == "none"
+}
+
+test "any text is read or refused, without a panic" (choices: List<u8>, noise: Text) {
+  words: List<Str> = [
+    "\n",
+    "\nherder",
+    "\nAl gives",
+    "\nBo takes 1/2 of",
+    "\nAl borrows 1",
+    "\nAl repays",
+    "doubles",
+    "Al",
+    "Bo",
+    "Al's",
+    "'s",
+    "original",
+    "remainder",
+    "and 2 more",
+    "3",
+    noise,
+  ]
+  text = "herder Al\n" + choices.map(choice => words[choice % 16]).join(" ")
+  if has_events(text) {
+    expect complaint(text) == "none" or complaint(text).starts_with("line ")
+  }
+}
