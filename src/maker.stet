@@ -7,7 +7,7 @@ import ./plot { Level, Outline }
 import ./riddle { Riddle }
 import ./story { Event, Hand, Herds, Stage, max_hands }
 
-const smallest_herd = 6
+pub const smallest_herd = 6
 const largest_multiple = 4  // "Four times as many" is still easy to draw.
 const starts_per_story = 5_000
 

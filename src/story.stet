@@ -106,7 +106,7 @@ fn Transfer.count(self, start: Herds, before: Stage) -> Int? {
   }
 }
 
-fn Stage.after(self, event: Event, start: Herds) -> Stage? {
+pub fn Stage.after(self, event: Event, start: Herds) -> Stage? {
   claim if result is some(next) { follows(start, self, event, next) }
 
   var next = self

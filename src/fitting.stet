@@ -1,0 +1,145 @@
+// Finds the starting herds that fit a teacher's story, and makes a riddle of one of them.
+import random
+import ./backward { Puzzle }
+import ./facts { Fact }
+import ./maker { smallest_herd }
+import ./plot { Level }
+import ./riddle { Riddle }
+import ./script { Refusal, Script, at_line }
+import ./story { Event, Hand, Herds, Stage }
+
+pub fn make(script: Script, level: Level, seed: u32) -> Riddle {
+  playable = playable_starts(script, level)
+  if playable.is_empty() { fail unplayable(script, level) }
+
+  var starts = playable.filter(start => can_be_undone(script, start))
+  if starts.is_empty() {
+    fail Refusal { message: "the story can't be worked backward" }
+  }
+
+  // Every seed has the same order, so consecutive seeds give each start before any repeats.
+  var order = random.new(0)
+  order.shuffle(edit starts)
+  start = starts[seed % starts.size]
+
+  var rng = random.stream(seed, Int(level))
+  told = maker.choose_facts(final_herds(script, start), script.herder_count(), level, edit rng)
+  Riddle.of(puzzle(script, told), start) else panic("the facts settle the same final herds")
+}
+
+fn puzzle(script: Script, take told: List<Fact>) -> Puzzle {
+  Puzzle { herders: script.herder_count(), events: script.events, facts: told }
+}
+
+fn final_herds(script: Script, start: Herds) -> Herds {
+  stages = story.play(script.events, start) else panic("the start is playable")
+  stages[script.events.size].herds
+}
+
+// The key works back from the final herds, so it doesn't matter which facts give them.
+fn plain_puzzle(script: Script, start: Herds) -> Puzzle {
+  puzzle(script, maker.plain_counts(final_herds(script, start), script.herder_count()))
+}
+
+fn can_be_undone(script: Script, start: Herds) -> Bool {
+  Riddle.of(plain_puzzle(script, start), start) is not none
+}
+
+// Tries every start, and returns those with which the story can be played forward.
+fn playable_starts(script: Script, level: Level) -> List<Herds> {
+  var playable = List<Herds>()
+  for first in choices(script, level, 0) {
+    for second in choices(script, level, 1) {
+      for third in choices(script, level, 2) {
+        start = [first, second, third, 0, 0, 0]
+        if first_fault(script, level, start) is none { playable.push(start) }
+      }
+    }
+  }
+
+  playable
+}
+
+// The herds that someone may start with.
+fn choices(script: Script, level: Level, hand: Hand) -> List<Int> {
+  herder = script.herders.get(hand) else return [0]
+  if herder.start is some(given) { return [given] }
+  List.filled_by(level.largest_herd - smallest_herd + 1, above => smallest_herd + above)
+}
+
+type Problem =
+  | too_few(Hand)
+  | too_many(Hand)
+  | split
+  | overdrawn(Hand)
+  | nothing_moves
+  | needless_loan
+
+data Fault { line: Int, problem: Problem }
+
+fn first_fault(script: Script, level: Level, start: Herds) -> Fault? {
+  for hand, herder in script.herders {
+    if start[hand] < smallest_herd { return Fault { line: herder.line, problem: :too_few(hand) } }
+    if start[hand] > level.largest_herd {
+      return Fault { line: herder.line, problem: :too_many(hand) }
+    }
+  }
+
+  var before = Stage { herds: start }
+  for at, event in script.events {
+    line = script.lines[at]
+    if event is :borrow(_) and divides_as_it_is(script.events[at + 1], start, before) {
+      return Fault { line, problem: :needless_loan }
+    }
+
+    after = before.after(event, start) else return Fault { line, problem: :split }
+    if not after.is_possible() { return Fault { line, problem: :overdrawn(event.actor()) } }
+    if moves_nothing(event, before, after) { return Fault { line, problem: :nothing_moves } }
+    for hand in 0..script.herders.size {
+      if after.herds[hand] > level.largest_herd { return Fault { line, problem: :too_many(hand) } }
+    }
+
+    before = after
+  }
+
+  none
+}
+
+// Whether the share that follows a loan would come out whole without it.
+fn divides_as_it_is(next: Event, start: Herds, before_loan: Stage) -> Bool {
+  :transfer(story.Transfer { from, portion: :share(share), .. }) =
+    next else panic("a share follows a loan")
+  whole = match share.basis {
+    :original => start[from]
+    :remaining => before_loan.herds[from]
+  }
+
+  whole % share.fraction.denominator == 0
+}
+
+// A share's extra animals don't count, since it's the fraction that has to move some.
+fn moves_nothing(event: Event, before: Stage, after: Stage) -> Bool {
+  :transfer(transfer) = event else return false
+  extra = if transfer.portion is :share(share) { share.extra } else { 0 }
+  before.herds[transfer.from] - after.herds[transfer.from] <= extra
+}
+
+// Says why no start is playable. If they're all given, one line is to blame.
+fn unplayable(script: Script, level: Level) -> Refusal {
+  var start = [0; story.max_hands]
+  for hand, herder in script.herders {
+    start[hand] = herder.start
+      else return Refusal { message: "no starting herds fit this story at level {level.name}" }
+  }
+
+  fault = first_fault(script, level, start) else panic("the start isn't playable")
+  at_line(fault.line, match fault.problem {
+    :too_few(hand) => "{script.names[hand]} has to start with at least {smallest_herd} animals"
+    :too_many(hand) => "{script.names[hand]} would have more than {level.largest_herd} animals, "
+      + "which is the limit at level {level.name}"
+    :split => "the fraction doesn't come out whole"
+    :overdrawn(hand) => "{script.names[hand]} doesn't have enough animals"
+    :nothing_moves => "the herd is empty, so no animal would move"
+    :needless_loan => "the loan isn't needed, since the next share comes out whole without it"
+  })
+}
