@@ -9,7 +9,7 @@ import ./facts { Ending, Fact, Herders }
 import ./story { Count, Event, Fraction, Hand, Herds, Share, Stage, Transfer, max_hands }
 
 // More boxes than this would be too narrow to count on the page.
-const max_boxes = 24
+pub const max_boxes = 24
 
 // The herder whose original herd may be drawn as boxes.
 pub const owner: Hand = 0
@@ -224,15 +224,66 @@ pub fn solve(puzzle: Puzzle) -> Working? {
   }
 
   ending = try facts.deduce(puzzle.facts, puzzle.herders)
+  borrowed = borrowed_in_boxes(puzzle)
+  for boxes in 1..=max_boxes {
+    if solve_at_scale(puzzle, ending, Scale { boxes, borrowed }) is some(working) { return working }
+  }
+
+  none
+}
+
+// The loan that's drawn with the original herd. It's the last share's, since the first may be of an
+// untouched herd, which needs no boxes.
+fn borrowed_in_boxes(puzzle: Puzzle) -> Size {
   var borrowed: Size = 0
   for event in puzzle.events {
     :transfer(transfer) = event else continue
     borrowed = borrowed_in_original(transfer, puzzle.herders) else borrowed
   }
 
-  for boxes in 1..=max_boxes {
-    if solve_at_scale(puzzle, ending, Scale { boxes, borrowed }) is some(working) { return working }
+  borrowed
+}
+
+// What keeps a puzzle from being solved. `at` is a share of an original herd that has since
+// changed.
+pub type Obstacle =
+  | not_the_owners(at: Size)
+  | taken_by_herder(at: Size)
+  | other_loan(at: Size)
+  | many_starts
+  | too_many_boxes(Count)
+  | no_whole_bars
+
+// Says why `solve` finds nothing, for a puzzle whose facts settle the last of these stages.
+pub fn obstacle(puzzle: Puzzle, stages: [Stage]) -> Obstacle {
+  borrowed = borrowed_in_boxes(puzzle)
+  for at, event in puzzle.events {
+    :transfer(transfer) = event else continue
+    :share(share) = transfer.portion else continue
+    if share.basis == :remaining or story.is_untouched(puzzle.events[..at], transfer.from) {
+      continue
+    }
+
+    if transfer.from != owner { return :not_the_owners(at) }
+    if transfer.to < puzzle.herders { return :taken_by_herder(at) }
+    if share.borrowed != borrowed { return :other_loan(at) }
   }
 
-  none
+  // This tries every way to draw the herd as whole boxes, however many that takes.
+  whole = stages[0].herds[owner] + borrowed
+  for boxes in 2..=whole {
+    if whole % boxes != 0 { continue }
+    original = carried_back(puzzle, stages, Scale { boxes, borrowed }) else continue
+    return if original.boxes == boxes { :many_starts } else { :too_many_boxes(boxes) }
+  }
+
+  :no_whole_bars
+}
+
+// The owner's original herd, as undoing every event finds it.
+fn carried_back(puzzle: Puzzle, stages: [Stage], scale: Scale) -> Amount? {
+  var amounts = [Amount {}; max_hands]
+  for hand, herd in stages[puzzle.events.size].herds { amounts[hand].animals = herd }
+  for at in reverse 0..puzzle.events.size { amounts = try undo(puzzle, at, amounts, scale) }
+  amounts[owner]
 }

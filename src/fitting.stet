@@ -13,9 +13,7 @@ pub fn make(script: Script, level: Level, seed: u32) -> Riddle {
   if playable.is_empty() { fail unplayable(script, level) }
 
   var starts = playable.filter(start => can_be_undone(script, start))
-  if starts.is_empty() {
-    fail Refusal { message: "the story can't be worked backward" }
-  }
+  if starts.is_empty() { fail unworkable(script, playable[0]) }
 
   // Every seed has the same order, so consecutive seeds give each start before any repeats.
   var order = random.new(0)
@@ -31,9 +29,12 @@ fn puzzle(script: Script, take told: List<Fact>) -> Puzzle {
   Puzzle { herders: script.herder_count(), events: script.events, facts: told }
 }
 
+fn played(script: Script, start: Herds) -> List<Stage> {
+  story.play(script.events, start) else panic("the start is playable")
+}
+
 fn final_herds(script: Script, start: Herds) -> Herds {
-  stages = story.play(script.events, start) else panic("the start is playable")
-  stages[script.events.size].herds
+  played(script, start)[script.events.size].herds
 }
 
 // The key works back from the final herds, so it doesn't matter which facts give them.
@@ -142,4 +143,28 @@ fn unplayable(script: Script, level: Level) -> Refusal {
     :nothing_moves => "the herd is empty, so no animal would move"
     :needless_loan => "the loan isn't needed, since the next share comes out whole without it"
   })
+}
+
+// Says why the key can't undo the story from one of its playable starts.
+fn unworkable(script: Script, start: Herds) -> Refusal {
+  owner = script.names[backward.owner]
+  late_share = "is a share of an original herd that has changed, and the key can only undo that"
+  with_herd = "with a herd of {start[backward.owner]} for {owner}"
+  why: Text = match backward.obstacle(plain_puzzle(script, start), played(script, start)) {
+    :not_the_owners(at) => "event {at + 1} {late_share} for the first herder, {owner}"
+    :taken_by_herder(at) => "event {at + 1} {late_share} if a visitor takes it"
+    :other_loan(at) =>
+      "event {at + 1} {late_share} if all such shares count a loan of one size, or none"
+    :many_starts =>
+      "other starting herds would end the same way, so no final facts can tell them apart"
+    :too_many_boxes(boxes) => {
+      "{with_herd}, the key would need {boxes} equal boxes, and it draws at most {backward.max_boxes}"
+    }
+    :no_whole_bars => {
+      "{with_herd}, the key would have to cut a box or an animal, or take more boxes or more "
+        + "loose animals off a bar than it shows"
+    }
+  }
+
+  Refusal { message: "the story can't be worked backward: {why}" }
 }

@@ -104,3 +104,42 @@ test "a start that the key can't undo is passed over" {
   expect herds.sorted() == ["12+20", "18+20", "6+20"]
   expect outcome("herder Al 9|{story}").starts_with("the story can't be worked backward")
 }
+
+test "a story that can't be worked backward is told why" {
+  late = "is a share of an original herd that has changed, and the key can only undo that"
+  no_whole_bars = "the key would have to cut a box or an animal, or take more boxes or more loose "
+    + "animals off a bar than it shows"
+  cases: List<(Str, Text)> = [
+    (
+      "herder Al|herder Bo|Bo gives Al 1|Cy takes 1/2 of Bo's original",
+      "event 2 {late} for the first herder, Al",
+    ),
+    (
+      "herder Al|herder Bo|Al gives Bo 1|Bo takes 1/2 of Al's original",
+      "event 2 {late} if a visitor takes it",
+    ),
+    (
+      "herder Al|Al gives Bo 1|Bo takes 1/3 of Al's original|Al borrows 1|Bo takes 1/4 of Al's original|Al repays",
+      "event 2 {late} if all such shares count a loan of one size, or none",
+    ),
+    (
+      "herder Al 12|Bo takes 1/2 of Al's original|Cy takes 1/3 of Al's original|Di takes 1/6 of Al's original",
+      "other starting herds would end the same way, so no final facts can tell them apart",
+    ),
+    (
+      "herder Al|Bo takes 1/5 of Al's original|Cy takes 1/7 of Al's original",
+      "with a herd of 35 for Al, the key would need 35 equal boxes, and it draws at most 24",
+    ),
+    (
+      "herder Al 9|herder Bo|Bo doubles Al|Cy takes 1/3 of Al's original",
+      "with a herd of 9 for Al, {no_whole_bars}",
+    ),
+    (
+      "herder Al 6|herder Bo|Bo gives Al 9|Cy takes 2/3 of Al's original|Cy takes 2/3 of Al's original",
+      "with a herd of 6 for Al, {no_whole_bars}",
+    ),
+  ]
+  for (lines, why) in cases {
+    expect outcome(lines) == "the story can't be worked backward: {why}"
+  }
+}
