@@ -24,6 +24,11 @@ pub fn choose(seed: u32, animal: Animal?) -> Cast {
   Cast { animal: animal else rng.choice(Animal.all) else panic("there are animals"), names: chosen }
 }
 
+// The teacher's people come first. The names after theirs are never shown.
+pub fn Cast.with_names(self, names: [Text]) -> Cast {
+  Cast { ..self, names: names + @names[names.size..] }
+}
+
 pub fn Cast.name(self, hand: Hand) -> Str { @names[hand] }
 
 // The letter that stands for a person in the pictures.

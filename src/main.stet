@@ -2,12 +2,15 @@
 import cli
 import error
 import io
+import system
 import ./cast { Animal }
+import ./fitting
 import ./key
 import ./key_page
 import ./maker
 import ./page { Paper }
 import ./plot { Level }
+import ./script { Refusal, Script }
 import ./story_page
 import ./wording
 
@@ -16,6 +19,7 @@ data Options {
   level: Level = :medium,  // how long and how hard the story is
   seed: u32?,              // the riddle's number, which is chosen at random if it's left out
   animal: Animal?,         // what's in the herd
+  story: cli.File?,        // tell the people and events in this file, as README.md describes
   out: cli.File?,          // save the story here, and don't print it
   key: cli.File?,          // also save the answer key here
   paper: Paper = :a4,      // the size of the pages
@@ -26,6 +30,7 @@ Options is cli.Cli {
   level as "-l --level",
   seed as "-s --seed",
   animal as "-a --animal",
+  story as "--story",
   out as "-o --out",
   key as "-k --key",
   paper as "--paper"
@@ -44,11 +49,36 @@ fn Options.pages_clash(self) -> Bool {
     and io.is_same_file("/dev/stdout", key_file.path())
 }
 
+// Whether either page is bound for this file. A terminal or a pipe holds nothing to replace.
+fn Options.would_replace(self, file: Path) -> Bool {
+  io.stat(file)?.kind == :file
+    and (io.is_same_file(file, @out?.path() else "/dev/stdout")
+      or @key is some(key_file) and io.is_same_file(file, key_file.path()))
+}
+
+fn Options.read_story(self) -> Script? {
+  file = (try @story).path()
+  text = io.read_text(file) catch e {
+    fail Refusal { message: "the story file can't be read: {e}" }
+  }
+
+  if not script.has_events(text) { fail Refusal { message: "the story file has no events" } }
+  if @would_replace(file) {
+    fail Refusal { message: "the story file would be replaced by a page" }
+  }
+
+  script.parse(text)
+}
+
 fn run(options: Options) {
-  seed = options.seed else u32(Random.below(random_seeds))
-  riddle = maker.make(options.level, seed)
-  people = cast.choose(seed, options.animal)
-  label = "Sharing Out the Herd: level {options.level.name}, seed {seed}"
+  (level, seed) = (options.level, options.seed else u32(Random.below(random_seeds)))
+  drawn = cast.choose(seed, options.animal)
+  (riddle, people, source) = match options.read_story() {
+    some(own) => (fitting.make(own, level, seed), drawn.with_names(own.names), "own story, ")
+    none => (maker.make(level, seed), drawn, "")
+  }
+
+  label = "Sharing Out the Herd: {source}level {level.name}, seed {seed}"
 
   telling = wording.tell(riddle.puzzle, people)
   story: Text = if options.text {
@@ -79,6 +109,13 @@ fn run(options: Options) {
 
 fn main() -> u8 {
   options = cli.read<Options>("herd") catch e { return cli.report(e) }
-  run(options) catch e { return io.report(1, "herd: {e}") }
+  run(options) catch e {
+    if e is Refusal(refusal) {
+      return io.report(1, "herd: {system.unquoted_line(refusal.message)}")
+    }
+
+    return io.report(1, "herd: {e}")
+  }
+
   0
 }

@@ -133,3 +133,245 @@ test "on Letter too, the key never replaces the story" with scenarios {
     expect read_file("page.svg") == run_command("--seed 1 --paper letter").stdout
   })
 }
+
+fn write_story(text: Str) { write_file("story.txt", text) }
+
+test "the 17 camels, from a file" with scenarios {
+  with_tool(() => {
+    write_story("""
+      herder Omar 17
+      Omar borrows 1
+      Ali takes 1/2 of Omar's original
+      Bilal takes 1/3 of Omar's original
+      Karim takes 1/9 of Omar's original
+      Omar repays
+
+      """)
+    result = run_command("--story story.txt --seed 1 --animal camel --text")
+    expect result.exit_code == 0 and result.stdout == """
+      Omar and the Borrowed Camel
+
+      Omar keeps a herd of camels. Ali, Bilal and Karim come to visit, bringing no camels.
+
+      1. To make the next division work, Omar borrows 1 camel from a trader.
+      2. Ali takes one half of Omar's original herd, counting the borrowed camel.
+      3. Bilal takes one third of Omar's original herd, counting the borrowed camel.
+      4. Karim takes one ninth of Omar's original herd, counting the borrowed camel.
+      5. Omar returns the borrowed camel to the trader.
+
+      At the end:
+      - Omar has no camels left.
+
+      How many camels were in Omar's original herd?
+
+      An "original herd" is that person's herd at the very start. "What remains" is all that's in the herd at that moment.
+
+      Sharing Out the Herd: own story, level medium, seed 1
+
+      """
+  })
+}
+
+test "a teacher's story and its key" with scenarios {
+  with_tool(() => {
+    write_story("""
+      herder Bashir 18
+      Yara takes 1/3 of Bashir's original and 1 more
+      Bashir borrows 1
+      Nadia takes 1/4 of Bashir's remainder
+      Bashir repays
+
+      """)
+    result =
+      run_command("--story story.txt --level easy --seed 1 --animal goat --text --key /dev/stdout")
+    expect result.exit_code == 0 and result.stdout == """
+      Bashir and the Borrowed Goat
+
+      Bashir keeps a herd of goats. Yara and Nadia come to visit, bringing no goats.
+
+      1. Yara takes one third of Bashir's original herd, and then 1 more from Bashir.
+      2. To make the next division work, Bashir borrows 1 goat from a trader.
+      3. Nadia takes one quarter of what remains in Bashir's herd, counting the borrowed goat.
+      4. Bashir returns the borrowed goat to the trader.
+
+      At the end:
+      - Bashir has 8 goats.
+
+      How many goats were in Bashir's original herd?
+
+      An "original herd" is that person's herd at the very start. "What remains" is all that's in the herd at that moment.
+
+      Sharing Out the Herd: own story, level easy, seed 1
+      At the start, Bashir had 18 goats.
+
+      Start from the end: Bashir has 8 goats.
+
+      Undo event 4: Bashir returns the borrowed goat to the trader.
+        Bashir had 8 + 1 = 9.
+
+      Undo event 3: Nadia takes one quarter of what remains in Bashir's herd, counting the borrowed goat.
+        What Bashir kept is three quarters, so one quarter is 9 ÷ 3 = 3.
+        Bashir had 4 × 3 = 12.
+
+      Undo event 2: To make the next division work, Bashir borrows 1 goat from a trader.
+        Bashir had 12 − 1 = 11.
+
+      Undo event 1: Yara takes one third of Bashir's original herd, and then 1 more from Bashir.
+        Put back the extra 1: 11 + 1 = 12.
+        That is two thirds, so one third is 12 ÷ 2 = 6.
+        Bashir had 3 × 6 = 18.
+
+      Check by playing the story forward
+        After      Bashir  Yara  Nadia  On loan  All but loans
+        the start      18     0      0        0             18
+        event 1        11     7      0        0             18
+        event 2        12     7      0        1             18
+        event 3         9     7      3        1             18
+        event 4         8     7      3        0             18
+
+      Sharing Out the Herd: own story, level easy, seed 1
+
+      """
+  })
+}
+
+test "accents, long names, extra spaces and Windows line ends" with scenarios {
+  with_tool(() => {
+    write_story(
+      "herder Zoë 26\r\nherder Maximilian 14\r\nherder Élodie 8\r\n\r\nZoë doubles Maximilian\r\n"
+        + "Zoë doubles Élodie\r\n  Maximilian  doubles Zoë \r\nMaximilian doubles Élodie\r\n"
+        + "Élodie doubles Zoë\r\nÉlodie doubles Maximilian\r\nZoë gives Al 1"
+    )
+    result = run_command("--story story.txt --level easy --seed 5 --animal sheep --text")
+    expect result.exit_code == 0 and result.stdout == """
+      The Neighbors' Sheep
+
+      Zoë, Maximilian and Élodie are neighbors, and each keeps a herd of sheep. Al comes to visit, bringing no sheep.
+
+      1. Zoë gives Maximilian as many sheep as Maximilian already has, doubling Maximilian's herd.
+      2. Zoë gives Élodie as many sheep as Élodie already has, doubling Élodie's herd.
+      3. Maximilian gives Zoë as many sheep as Zoë already has, doubling Zoë's herd.
+      4. Maximilian gives Élodie as many sheep as Élodie already has, doubling Élodie's herd.
+      5. Élodie gives Zoë as many sheep as Zoë already has, doubling Zoë's herd.
+      6. Élodie gives Maximilian as many sheep as Maximilian already has, doubling Maximilian's herd.
+      7. Zoë gives Al 1 sheep.
+
+      At the end:
+      - Zoë has 15 sheep.
+      - Maximilian has 16 sheep.
+      - Élodie has 16 sheep.
+
+      How many sheep did Zoë, Maximilian and Élodie each have at the start?
+
+      An "original herd" is that person's herd at the very start. "What remains" is all that's in the herd at that moment.
+
+      Sharing Out the Herd: own story, level easy, seed 5
+
+      """
+  })
+}
+
+test "the only start is found, and twelfths and tenths are in words" with scenarios {
+  with_tool(() => {
+    write_story("""
+      herder Ines
+      Lucy takes 5/12 of Ines's remainder and 1 more
+      Ben takes 3/10 of Ines's remainder
+
+      """)
+    result = run_command("--story story.txt --level easy --seed 12345 --animal llama --text")
+    expect result.exit_code == 0 and result.stdout == """
+      Ines's Llamas
+
+      Ines keeps a herd of llamas. Lucy and Ben come to visit, bringing no llamas.
+
+      1. Lucy takes five twelfths of Ines's original herd, and then 1 more from Ines.
+      2. Ben takes three tenths of what remains in Ines's herd.
+
+      At the end:
+      - Ines has 14 llamas.
+
+      How many llamas were in Ines's original herd?
+
+      An "original herd" is that person's herd at the very start. "What remains" is all that's in the herd at that moment.
+
+      Sharing Out the Herd: own story, level easy, seed 12345
+
+      """
+  })
+}
+
+// Runs a command that has to be refused, and returns its message.
+fn refusal(options: Str) -> Text {
+  before = read_file("story.txt")
+  result = run_command("--story story.txt --seed 1 {options}")
+  if result.exit_code != 1 or result.stdout != "" { panic("it wasn't refused: {result.stderr}") }
+  if read_file("story.svg") is not none or read_file("key.svg") is not none { panic("it saved") }
+  if read_file("story.txt") != before { panic("the story file changed") }
+  result.stderr
+}
+
+test "a story that's refused prints and saves no page" with scenarios {
+  with_tool(() => {
+    (text, level, message) = each(
+      (
+        "herder Omar 20\n\nOmar gives Lucy 3\nBen takes 1/3 of Omar's remainder\n",
+        "easy",
+        "line 4: the fraction doesn't come out whole",
+      ),
+      (
+        "herder Omar\nOmar borrows 2\nLucy takes 1/2 of Omar's remainder\nOmar repays\n",
+        "hard",
+        "no starting herds fit",
+      ),
+      (
+        "herder Omar 12\nAli takes 1/2 of Omar's original\nBilal takes 1/3 of Omar's original\n"
+          + "Karim takes 1/6 of Omar's original\n",
+        "medium",
+        "the story can't be worked backward: other starting herds",
+      ),
+      (
+        "herder Omar\nOmar gives Ben 2\nOmar borrows 1\nLucy takes 1/3 of Omar's remainder\n",
+        "medium",
+        "line 3: this loan is never repaid",
+      ),
+      ("herder Zoë 5\nZoë gives zoë 1", "easy", "line 2: zoë isn't a name"),
+      ("herder omar\n\n", "easy", "the story file has no events"),
+    )
+    write_story(text)
+    pages = each("--animal camel --text", "--out story.svg --key key.svg")
+    expect refusal("--level {level} {pages}").starts_with("herd: {message}")
+  })
+}
+
+test "a story file that's missing or isn't UTF-8 can't be read" with scenarios {
+  with_tool(() => {
+    expect refusal("--out story.svg")
+      == "herd: the story file can't be read: \"story.txt\": no such file or folder\n"
+    write_file("story.txt", concat(["herder Zo", [0xeb], "\nZo gives Al 1"]))
+    expect refusal("--out story.svg").starts_with("herd: the story file can't be read: ")
+  })
+}
+
+test "no page replaces the story file, and that's said before any line is blamed" with scenarios {
+  with_tool(() => {
+    write_story(each("herder Al\nAl gives Bo 1", "herder Al\nAl sings"))
+    pages = each("-o story.txt -k key.svg", "-o story.svg -k ./story.txt", "-k story.txt")
+    expect refusal(pages) == "herd: the story file would be replaced by a page\n"
+  })
+}
+
+test "the other options work with a teacher's story" with scenarios {
+  with_tool(() => {
+    write_story("herder Élodie\nherder Al\nÉlodie doubles Al")
+    options = "--story story.txt -l hard -a llama --paper letter"
+    expect run_command("{options} -o story.svg -k key.svg") == CommandResult {}
+
+    story = read_file("story.svg") else panic("the story is saved")
+    (_, some(rest)) = story.cut_text("Sharing Out the Herd: own story, level hard, seed ")
+      else panic("the story shows its seed")
+    expect story.contains("a herd of llamas") and story.contains(`width="816"`)
+    expect run_command("{options} --seed {rest.cut('<').0} -k again").stdout == story
+    expect read_file("again") == read_file("key.svg")
+  })
+}
