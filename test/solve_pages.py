@@ -15,11 +15,12 @@ from itertools import groupby
 from pathlib import Path
 from xml.etree import ElementTree
 
-NUMBERS = {"just": 1, "one": 1, "twice": 2, "two": 2, "three": 3, "four": 4, "five": 5}
-COUNTING = ["one", "two", "three", "four", "five", "six", "seven", "eight"]
-PARTS = {"half": 2, "third": 3, "quarter": 4, "fifth": 5, "sixth": 6, "eighth": 8, "ninth": 9}
+COUNTING = ["one", "two", "three", "four", "five", "six", "seven", "eight", "nine", "ten", "eleven"]
+NUMBERS = {"just": 1, "twice": 2} | {word: number for number, word in enumerate(COUNTING, 1)}
+PARTS = {"half": 2, "third": 3, "quarter": 4, "fifth": 5, "sixth": 6, "seventh": 7, "eighth": 8, "ninth": 9,
+         "tenth": 10, "eleventh": 11, "twelfth": 12}
 HINT = "Start at the end, and work backward."
-NAME = r"[A-Z][a-z]+"
+NAME = r"[A-ZÀ-Þ]\w+"
 AMOUNT = r"\(?(?:\d+ (?:box|boxes|units?)(?: \+ \d+)?|\d+)\)?"
 SHARE = (r"(?P<to>\w+) takes (?P<top>\w+) (?P<part>\w+?)s? of "
          r"((?P<original>\w+)'s original herd|what remains in (?P<remaining>\w+)'s herd)"
@@ -234,7 +235,7 @@ def check_undoing(step, number, story, box):
 
 
 def check_measuring(step, story, drawing, box, told):
-    """`told` has each herder's starting herd, as the steps before this one found it."""
+    """`told` has the start of each herd that ever changes, as the steps before this one found it."""
     assert step.heading == "Measure a box" and not step.recap
     start, owner, drawn = story.stages[0][0], drawing["owner"], int(drawing["boxes"])
     spare = drawn - boxes_and_animals(told[owner])[0]
@@ -245,7 +246,7 @@ def check_measuring(step, story, drawing, box, told):
         (f"One box holds {spare * box} ÷ {spare} = {box}.",),
     ]
     assert spare == 1 or any(sentence.startswith("One box holds") for sentence in step.sentences)
-    for herder in story.herders:
+    for herder in told:
         boxes, animals = boxes_and_animals(told[herder])
         if boxes:
             began = f"{herder} began with {boxes} × {box}{f' + {animals}' if animals else ''} = {start[herder]}."
@@ -295,7 +296,7 @@ def check_sums_are_whole(lines):
         assert "\n" not in text[found.start():found.end()], f"a line breaks in {found[0]}"
 
 
-def key_from_svg(lines):
+def key_from_svg(lines, is_own):
     # Each heading is followed by the lines of its step. The last is the table's.
     sections = []
     for line in lines:
@@ -311,6 +312,8 @@ def key_from_svg(lines):
 
     cells = sorted((line for line in sections[-1] if line.size == 12), key=lambda line: (line.y, line.x))
     rows = [list(row) for _, row in groupby(cells, lambda line: line.y)]
+    if is_own and rows[1][0].text != "the start":  # Long names take turns on two lines.
+        rows[:2] = [sorted(rows[0] + rows[1], key=lambda line: line.x)]
     assert len({tuple(cell.x for cell in row) for row in rows}) == 1, "the columns don't line up"
     return Key(joined(lines, 15), steps, [[cell.text for cell in row] for row in rows])
 
@@ -348,11 +351,14 @@ def check_letter(command):
         assert (page.get("width"), page.get("height")) == ("816", "1056")
         assert abs(width - height * 816 / 1056) < 1 and abs((52 - left) - (left + width - 742)) <= 1
         assert top == 0 and max(line.y for line in on_letter) < footer.y < height
-        assert name == "key.svg" or height == 1056, "the story keeps its type sizes"
+        is_full = footer.y - on_letter[-1].y <= 30
+        assert name == "key.svg" or height == 1056 or "--story" in command and is_full, "the story keeps its type sizes"
 
 
-def check(level, seed):
-    command = [os.environ["PROGRAM"], "--level", level, "--seed", str(seed)]
+def check(level, seed, story_file=None):
+    """Returns the story that the pages tell."""
+    own = ["--story", story_file] if story_file else []
+    command = [os.environ["PROGRAM"], *own, "--level", level, "--seed", str(seed)]
     subprocess.run([*command, "--out", "story.svg", "--key", "key.svg"], check=True, timeout=60)
     subprocess.run([*command, "--text", "--out", "story.txt", "--key", "key.txt"], check=True, timeout=60)
 
@@ -373,23 +379,25 @@ def check(level, seed):
 
     story = Story(re.search(r"a herd of (\w+)", opening[0])[1], herders, events, facts, stages)
     key_page, key_text = texts("key.svg"), Path("key.txt").read_text("utf-8")
-    key = key_from_svg(key_page)
+    key = key_from_svg(key_page, bool(own))
     check_key(key, story)
     check_sums_are_whole(key_page)
     assert key_from_text(key_text) == key
     check_text_story(Path("story.txt").read_text("utf-8"), page, " ".join(opening), story)
 
-    footer = f"Sharing Out the Herd: level {level}, seed {seed}"
+    footer = f"Sharing Out the Herd: {'own story, ' if own else ''}level {level}, seed {seed}"
     assert joined(page, 10) == joined(key_page, 10) == key_text.splitlines()[-1] == footer
     assert joined(key_page, 24) == f"Key: {joined(page, 30)}"
     check_letter(command)
+    return story
 
 
-seeds = int(sys.argv[1]) if len(sys.argv) > 1 else 150
-for level in ["easy", "medium", "hard"]:
-    for seed in [*range(seeds), 2**32 - 1]:
-        try:
-            check(level, seed)
-        except Exception:
-            print(f"level {level}, seed {seed}:", file=sys.stderr)
-            raise
+if __name__ == "__main__":
+    seeds = int(sys.argv[1]) if len(sys.argv) > 1 else 150
+    for level in ["easy", "medium", "hard"]:
+        for seed in [*range(seeds), 2**32 - 1]:
+            try:
+                check(level, seed)
+            except Exception:
+                print(f"level {level}, seed {seed}:", file=sys.stderr)
+                raise

@@ -1,0 +1,234 @@
+#!/usr/bin/env python3
+"""Makes up teachers' stories, and compares the built program with a slow model of the rules.
+
+The model tries every start. If none fits, the program has to give the right refusal. Otherwise
+consecutive seeds have to give the model's starts, and the pages have to pass solve_pages.py.
+"""
+import os
+import random
+import re
+import subprocess
+import sys
+from collections import Counter, namedtuple
+from fractions import Fraction
+from itertools import product
+from pathlib import Path
+
+sys.dont_write_bytecode = True
+import solve_pages
+
+LIMITS = {"easy": 40, "medium": 60, "hard": 72}
+NAMES = ["Al", "Zoë", "Élodie", "Maximilian", "Omar", "Ines", "WWWWWWWWWW", "ÆÆÆÆÆÆÆÆÆÆ", "Þór", "Bartolomeo"]
+FRACTIONS = sorted({Fraction(top, parts) for parts in range(2, 13) for top in range(1, parts)})
+
+# `kind` is gives, doubles, borrows, repays, original or remainder. A share's `count` is its extra.
+Event = namedtuple("Event", "kind giver taker count fraction", defaults=[None, 0, None])
+
+
+def written(event):
+    kind, giver, taker, count, fraction = event
+    if fraction:
+        return f"{taker} takes {fraction} of {giver}'s {kind}" + (f" and {count} more" if count else "")
+    return " ".join(str(word) for word in [giver, kind, taker, count if kind != "repays" else 0] if word)
+
+
+def play(events, start, limit):
+    """Returns the stages, as far as they keep the first three rules."""
+    herds, owed = Counter(start), Counter()
+    stages = [dict(herds)]
+    for at, (kind, giver, taker, count, fraction) in enumerate(events):
+        if kind in ("borrows", "repays"):
+            if kind == "borrows" and at + 1 < len(events):
+                share = events[at + 1]
+                without = start[giver] if share.kind == "original" else herds[giver]
+                if (without * share.fraction).denominator == 1:
+                    break
+            owed[giver] = count if kind == "borrows" else 0
+            herds[giver] += count if kind == "borrows" else -count
+        else:
+            if fraction:
+                moved = fraction * (start[giver] + owed[giver] if kind == "original" else herds[giver])
+            else:
+                moved = count if kind == "gives" else herds[taker]
+            if moved < 1 or moved != int(moved):
+                break
+            moved = int(moved) + (count if fraction else 0)
+            herds[giver] -= moved
+            herds[taker] += moved
+        if not all(0 <= herds[herder] <= limit for herder in start):
+            break
+        stages.append(dict(herds))
+    return stages
+
+
+def loan_at(events, at):
+    """How many borrowed animals the giver of an event has."""
+    loans = [event for event in events[:at] if event.kind in ("borrows", "repays") and event.giver == events[at].giver]
+    return loans[-1].count if loans and loans[-1].kind == "borrows" else 0
+
+
+def is_untouched(events, at):
+    return not any(event.taker and events[at].giver in (event.giver, event.taker) for event in events[:at])
+
+
+def is_of_original(events, at):
+    return events[at].fraction and (events[at].kind == "original" or is_untouched(events, at))
+
+
+def undoes(events, herders, end, boxes, boxed):
+    """Whether bars of whole boxes and whole animals lead back to the start. A bar is [boxes, animals]."""
+    bars = {herder: [0, end[herder]] for herder in herders}
+    for at, (kind, giver, taker, count, fraction) in reversed(list(enumerate(events))):
+        if at in boxed:
+            moved = [boxes * fraction, count]
+        elif kind == "original" and not is_untouched(events, at):
+            return False
+        elif fraction:
+            odds = fraction / (1 - fraction)
+            moved = [bars[giver][0] * odds, (bars[giver][1] + count) * odds + count]
+        elif kind == "doubles":
+            moved = [Fraction(number, 2) for number in bars[taker]]
+        else:
+            moved = [0, -count if kind == "borrows" else count]
+
+        for herder, sign in [(giver, 1), (taker, -1)]:
+            if herder in bars:
+                bars[herder] = [had + sign * change for had, change in zip(bars[herder], moved)]
+        if any(number < 0 or number != int(number) for bar in bars.values() for number in bar):
+            return False
+    return bars[herders[0]][0] < boxes
+
+
+def can_be_worked_backward(events, start, end):
+    herders = list(start)
+    if undoes(events, herders, end, 1, []):
+        return True
+
+    shares = [at for at, event in enumerate(events)
+              if is_of_original(events, at) and event.giver == herders[0] and event.taker not in herders]
+    for loan in {loan_at(events, at) for at in shares}:
+        boxed = [at for at in shares if loan_at(events, at) == loan]
+        whole = start[herders[0]] + loan
+        if any(whole % boxes == 0 and undoes(events, herders, end, boxes, boxed) for boxes in range(2, 25)):
+            return True
+    return False
+
+
+def expected(given, events, limit):
+    """Returns the starts that fit, or else what the refusal has to say. Each line is followed by a blank one."""
+    playable = []
+    for herds in product(*([herd] if herd is not None else range(6, limit + 1) for herd in given.values())):
+        start = dict(zip(given, herds))
+        wrong = [at for at, herd in enumerate(herds) if not 6 <= herd <= limit]
+        stages = play(events, start, limit)
+        if not wrong and len(stages) > len(events):
+            playable.append((start, stages[-1]))
+        elif None not in given.values():
+            return f"herd: line {2 * (wrong[0] if wrong else len(given) + len(stages) - 1) + 1}: "
+
+    fits = {tuple(start.values()) for start, end in playable if can_be_worked_backward(events, start, end)}
+    return fits or ("can't be worked backward: " if playable else "no starting herds fit")
+
+
+def any_event(rng, herders, people, events, room):
+    """Returns one event, or a loan with its share. `room` is how many more events the story has."""
+    loans = [event for event in events if event.kind in ("borrows", "repays")]
+    debt = loans[-1] if loans and loans[-1].kind == "borrows" else None
+    if debt and (room == 1 or rng.random() < 0.5):
+        return [debt._replace(kind="repays")]
+
+    giver = rng.choice([herders[0], *herders])
+    taker = rng.choice([person for person in people if person != giver])
+    fraction = rng.choice(FRACTIONS) if rng.random() < 0.6 else Fraction(1, rng.randint(2, 6))
+    share = Event(rng.choice(["original", "remainder"]), giver, taker, rng.choice([0, 0, 0, 1, 2, 11]), fraction)
+    choices = [[share]] * 16 + [[Event("gives", giver, taker, rng.randint(1, 30))]]
+    if taker in herders:
+        choices += [[Event("doubles", giver, taker)]] * 4
+    if not debt and room >= 3:
+        choices += [[Event("borrows", giver, count=rng.randint(1, 2)), share]] * 8
+    return rng.choice(choices)
+
+
+def any_story(rng, limit):
+    """Most events are chosen to suit a hidden start, or else hardly any story would fit."""
+    people = rng.sample(NAMES, 6)
+    herders = people[:rng.randint(1, 3)]
+    start = {herder: rng.choice([rng.randint(6, limit), 12, 24, 23, 36]) for herder in herders}
+    events, size = [], rng.randint(1, 7)
+    while len(events) < size:
+        for _ in range(1 if rng.random() < 0.05 else 200):
+            longer = events + any_event(rng, herders, people, events, size - len(events))
+            if len(play(longer, start, limit)) > len(longer):
+                break
+        events = longer
+
+    # The model would be slow with three starts to find.
+    unknown = rng.sample(herders, min(len(herders), rng.choice([0, 1, 1, 1, 2])))
+    if rng.random() < 0.05:
+        start[rng.choice(herders)] = rng.choice([0, 5, limit + 1])
+    return {herder: None if herder in unknown else herd for herder, herd in start.items()}, events
+
+
+def heard(sentence):
+    """The event that a printed sentence tells. A loan's size is checked by solve_pages.py when it's repaid."""
+    if m := re.fullmatch(solve_pages.SHARE, sentence):
+        fraction = Fraction(solve_pages.NUMBERS[m["top"]], solve_pages.PARTS[m["part"]])
+        kind = "original" if m["original"] else "remainder"
+        return Event(kind, m["original"] or m["remaining"], m["to"], int(m["extra"] or 0), fraction)
+    if m := re.search(r"(\w+) borrows (\d)", sentence):
+        return Event("borrows", m[1], count=int(m[2]))
+    if m := re.match(r"(\w+) returns the (2)?", sentence):
+        return Event("repays", m[1], count=int(m[2] or 1))
+    m = re.match(r"(\w+) gives (\w+) (\d+)?", sentence)
+    return Event("gives", m[1], m[2], int(m[3])) if m[3] else Event("doubles", m[1], m[2])
+
+
+def run(level, seed):
+    options = ["--story", "own.txt", "--level", level, "--seed", str(seed), "--text", "--key", "/dev/stdout"]
+    return subprocess.run([os.environ["PROGRAM"], *options], capture_output=True, encoding="utf-8", timeout=60)
+
+
+def answer(level, seed):
+    done = run(level, seed)
+    assert done.returncode == 0, done.stderr
+    return tuple(map(int, re.findall(r"\d+", re.search("At the start, .*", done.stdout)[0])))
+
+
+def check(rng):
+    """Returns what became of one story."""
+    level, seed = rng.choice(list(LIMITS)), rng.randrange(2**31)
+    given, events = any_story(rng, LIMITS[level])
+    lines = [f"herder {herder} {'' if herd is None else herd}" for herder, herd in given.items()]
+    Path("own.txt").write_text("\n\n".join(lines + [written(event) for event in events]), "utf-8")
+
+    fits = expected(given, events, LIMITS[level])
+    if isinstance(fits, str):
+        done = run(level, seed)
+        assert (done.returncode, done.stdout) == (1, "") and fits in done.stderr, (level, fits, done.stderr)
+        return re.sub(r"\d+", "N", fits)
+
+    answers = [answer(level, seed + turn) for turn in range(min(len(fits), 12))]
+    assert len(set(answers)) == len(answers) and set(answers) <= fits, (level, answers, fits)
+    assert answer(level, seed + len(fits)) == answers[0], (level, len(fits))
+
+    story = solve_pages.check(level, seed, "own.txt")
+    start = story.stages[0][0]
+    assert story.herders == list(given) and tuple(start[herder] for herder in given) == answers[0]
+    assert list(start) == list(dict.fromkeys([*given, *(event.taker for event in events if event.taker)]))
+    assert [heard(sentence) for sentence in story.events] == [
+        event._replace(kind="original") if is_of_original(events, at) else event for at, event in enumerate(events)]
+    has_counts = all(re.fullmatch(r"\w+ has (\d+ \w+|no \w+ left)\.", fact) for fact in story.facts)
+    assert has_counts == (level == "easy" or len(given) == 1)
+    return "told"
+
+
+if __name__ == "__main__":
+    outcomes = Counter()
+    for number in range(int(sys.argv[1]) if len(sys.argv) > 1 else 300):
+        try:
+            outcomes[check(random.Random(number))] += 1
+        except Exception:
+            print(f"story {number}:\n{Path('own.txt').read_text('utf-8')}", file=sys.stderr)
+            raise
+    assert len(outcomes) == 4, outcomes
+    print(dict(outcomes))
