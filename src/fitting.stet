@@ -9,6 +9,26 @@ import ./script { Refusal, Script, at_line }
 import ./story { Event, Hand, Herds, Stage }
 
 pub fn make(script: Script, level: Level, seed: u32) -> Riddle {
+  // The riddle has the teacher's herders and events, and any start that's given is the answer.
+  claim if succeeds {
+    result.puzzle.events == script.events
+      and result.puzzle.herders == script.herders.size
+      and may_start(script, level, result.stages[0].herds)
+  }
+
+  // Even a start that's given can't make a herd too small, or too large for the level at any stage.
+  claim if succeeds {
+    (every hand in 0..script.herders.size { result.stages[0].herds[hand] >= 6 })
+      and every stage in result.stages { is_within(stage, script.herders.size, level) }
+  }
+
+  // A story is refused only if every start fails one of the two checks.
+  claim every start: Herds {
+    if fails and may_start(script, level, start) and first_fault(script, level, start) is none {
+      not can_be_undone(script, start)
+    }
+  }
+
   playable = playable_starts(script, level)
   if playable.is_empty() { fail unplayable(script, level) }
 
@@ -19,10 +39,30 @@ pub fn make(script: Script, level: Level, seed: u32) -> Riddle {
   var order = random.new(0)
   order.shuffle(edit starts)
   start = starts[seed % starts.size]
+  prove keeps_limits(script, level, start)
 
   var rng = random.stream(seed, Int(level))
   told = maker.choose_facts(final_herds(script, start), script.herder_count(), level, edit rng)
   Riddle.of(puzzle(script, told), start) else panic("the facts settle the same final herds")
+}
+
+// Whether someone may start with this herd: the one that's given, any within the level's limits for
+// another herder, and none for a visitor.
+spec fn may_have(script: Script, level: Level, hand: Hand, herd: Int) -> Bool {
+  if hand >= script.herders.size { return herd == 0 }
+  if script.herders[hand].start is some(given) {
+    herd == given
+  } else {
+    6 <= herd <= level.largest_herd
+  }
+}
+
+spec fn may_start(script: Script, level: Level, start: Herds) -> Bool {
+  every hand in 0..story.max_hands { may_have(script, level, hand, start[hand]) }
+}
+
+spec fn is_playable(script: Script, level: Level, start: Herds) -> Bool {
+  may_start(script, level, start) and first_fault(script, level, start) is none
 }
 
 fn puzzle(script: Script, take told: List<Fact>) -> Puzzle {
@@ -48,10 +88,39 @@ fn can_be_undone(script: Script, start: Herds) -> Bool {
 
 // Tries every start, and returns those with which the story can be played forward.
 fn playable_starts(script: Script, level: Level) -> List<Herds> {
+  claim every start in result {
+    may_start(script, level, start) and keeps_limits(script, level, start)
+  }
+
+  claim every start: Herds {
+    if is_playable(script, level, start) { result.has(start) }
+  }
+
+  (firsts, seconds, thirds) =
+    (choices(script, level, 0), choices(script, level, 1), choices(script, level, 2))
   var playable = List<Herds>()
-  for first in choices(script, level, 0) {
-    for second in choices(script, level, 1) {
-      for third in choices(script, level, 2) {
+  for i, first in firsts {
+    invariant every start: Herds {
+      if is_playable(script, level, start) and firsts[..i].has(start[0]) { playable.has(start) }
+    }
+
+    spec by_first = playable
+    for j, second in seconds {
+      invariant every start in by_first { playable.has(start) }
+      invariant every start: Herds {
+        if is_playable(script, level, start) and start[0] == first and seconds[..j].has(start[1]) {
+          playable.has(start)
+        }
+      }
+
+      spec by_second = playable
+      for k, third in thirds {
+        invariant every start in by_second { playable.has(start) }
+        invariant every herd in thirds[..k] {
+          start = [first, second, herd, 0, 0, 0]
+          if first_fault(script, level, start) is none { playable.has(start) }
+        }
+
         start = [first, second, third, 0, 0, 0]
         if first_fault(script, level, start) is none { playable.push(start) }
       }
@@ -63,6 +132,8 @@ fn playable_starts(script: Script, level: Level) -> List<Herds> {
 
 // The herds that someone may start with.
 fn choices(script: Script, level: Level, hand: Hand) -> List<Int> {
+  claim every herd: Int { result.has(herd) == may_have(script, level, hand, herd) }
+
   herder = script.herders.get(hand) else return [0]
   if herder.start is some(given) { return [given] }
   List.filled_by(level.largest_herd - smallest_herd + 1, above => smallest_herd + above)
@@ -78,7 +149,22 @@ type Problem =
 
 data Fault { line: Int, problem: Problem }
 
+spec fn is_within(stage: Stage, herders: Int, level: Level) -> Bool {
+  every hand in 0..story.max_hands { hand >= herders or stage.herds[hand] <= level.largest_herd }
+}
+
+// Whether no herder starts with too few, or has too many at any stage.
+spec fn keeps_limits(script: Script, level: Level, start: Herds) -> Bool {
+  (every hand in 0..script.herders.size { start[hand] >= 6 }) and every stages: List<Stage> {
+    if story.is_history(script.events, stages) and stages[0].herds == start {
+      every stage in stages { is_within(stage, script.herders.size, level) }
+    }
+  }
+}
+
 fn first_fault(script: Script, level: Level, start: Herds) -> Fault? {
+  claim if result is none { keeps_limits(script, level, start) }
+
   for hand, herder in script.herders {
     if start[hand] < smallest_herd { return Fault { line: herder.line, problem: :too_few(hand) } }
     if start[hand] > level.largest_herd {
@@ -88,6 +174,13 @@ fn first_fault(script: Script, level: Level, start: Herds) -> Fault? {
 
   var before = Stage { herds: start }
   for at, event in script.events {
+    invariant every stages: List<Stage> {
+      if story.is_history(script.events, stages) and stages[0].herds == start {
+        stages[at] == before
+          and every done in 0..=at { is_within(stages[done], script.herders.size, level) }
+      }
+    }
+
     line = script.lines[at]
     if event is :borrow(_) and divides_as_it_is(script.events[at + 1], start, before) {
       return Fault { line, problem: :needless_loan }
