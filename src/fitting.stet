@@ -104,9 +104,7 @@ fn playable_starts(script: Script, level: Level) -> List<Herds> {
       if is_playable(script, level, start) and firsts[..i].has(start[0]) { playable.has(start) }
     }
 
-    spec by_first = playable
     for j, second in seconds {
-      invariant every start in by_first { playable.has(start) }
       invariant every start: Herds {
         if is_playable(script, level, start) and start[0] == first and seconds[..j].has(start[1]) {
           playable.has(start)
