@@ -2,9 +2,11 @@ import ./backward { Puzzle }
 import ./cast { Cast }
 import ./drawing
 import ./examples { people }
+import ./fitting
 import ./maker
 import ./plot { Level }
 import ./riddle { Riddle }
+import ./script
 
 test "the page has the answer, every step and every bar's total" (
   level: Level,
@@ -129,4 +131,20 @@ test "the widest names have room" { expect_room_for(examples.widest_people(), ea
 
 test "any mix of names has room" (sizes: [u8; 6], widths: [u8; 6], paper: Paper) {
   expect_room_for(examples.people_named(sizes, widths), paper)
+}
+
+test "the narrowest cells of a teacher's story can be seen, and their numbers have room" {
+  lines = each(
+    "herder Al 12|herder Bo 61|Bo takes 11/12 of Al's original|Al gives Cy 1|Bo gives Cy 72",
+    "herder Al 72|herder Bo 6|Bo takes 1/12 of Al's original and 60 more|Al gives Cy 6",
+    "herder Al 24|herder Bo 70|Cy takes 1/8 of Al's original|Cy takes 5/12 of Al's original",
+    "herder Al 24|herder Bo 60|Bo doubles Al|Cy takes 11/12 of Al's original and 25 more",
+  )
+  made = fitting.make(script.parse(lines.replace("|", "\n")), :hard, each(1, 2, 3))
+  svg = draw(key.explain(made, examples.widest_people()), "title", "footer", each(Paper.all))
+  expect drawing.misplaced_text(svg) == []
+
+  cells =
+    drawing.shapes_of(svg).filter(shape => shape.tag == "rect" and shape.get("stroke") == page.ink)
+  expect cells.all(cell => cell.number("width") >= 4)
 }
