@@ -9,6 +9,7 @@ the story one event at a time, with bar diagrams.
     tmp/herd --level hard --seed 9 > story.svg # the same level and seed give the same riddle
     tmp/herd --level easy --animal goat --text # plain text
     tmp/herd --paper letter > story.svg        # US Letter, and not A4
+    tmp/herd --story own.txt --key key.svg > story.svg  # your own people and events
 
 | Level | Events | Herders | What's new |
 |-|-|-|-|
@@ -17,8 +18,8 @@ the story one event at a time, with bar diagrams.
 | hard | 7 | 2 or 3 | a longer mix of those, always with a loan and a doubling |
 
 The animals are camel, goat, sheep and llama. Each page's footer gives its level and seed, so a lost
-key can be made again from those and the animal. The exit code is 2 for a wrong option, and 1 if a
-file can't be saved.
+key can be made again from those, the animal and any story file. The exit code is 2 for a wrong
+option, and 1 if a file can't be saved or a story is refused.
 
 `--paper` takes `a4`, which is 794 by 1123 dots, or `letter`, which is 816 by 1056. It sets the size
 of both pages, and does nothing with `--text`. The bars can be read in black and white.
@@ -26,12 +27,71 @@ of both pages, and does nothing with `--text`. The bars can be read in black and
 The pages are laid out for Helvetica, Arial or Liberation Sans. A viewer that has none of those may
 use a wider typeface, and then some lines can touch.
 
+## Your own story
+With `--story FILE`, you write the events, and the program finds the numbers, chooses the final facts
+and makes both pages. The file is UTF-8, with one item to a line. This one has every form:
+
+    herder Omar 17
+    herder Zoë
+    Omar borrows 1
+    Lucy takes 1/3 of Omar's original
+    Omar repays
+    Omar gives Zoë 7
+    Zoë doubles Omar
+    Lucy takes 2/5 of Zoë's remainder and 2 more
+
+- One to three herders come first, each with or without a start. One to seven events follow.
+- Any other name is a visitor, who only receives gifts and shares. There are six people at most, and
+  nobody gives to themselves.
+- A name has 2 to 10 letters, plain or accented (À to ÿ), and begins with a capital. No two share an
+  initial.
+- A fraction is between 0 and 1, in lowest terms, with a denominator up to 12. Either kind of share
+  may have "and N more". Gifts and extras are 1 to 72.
+- A loan is of 1 or 2, and the next event is a share of the borrower's herd. It's repaid before any
+  other loan, and before the end.
+
+Starting herds fit if:
+1. They include those given. Each is at least 6, and no herder ever passes the level's 40, 60 or 72.
+2. Every fraction comes out whole, nobody gives more than they have, and every fraction or doubling
+   moves at least one animal.
+3. Each loan is needed: without it, the next share wouldn't come out whole.
+4. The story can be worked backward, as below.
+
+On the easy level, or with one herder, the final facts are plain counts. Otherwise a final herd has to
+be worked out. If several starts fit, consecutive seeds give every one, in a shuffled order, before any
+repeats. So a class can have one story with different answers.
+
+A story that's refused gets no page. The message names the line that's wrong, or says "no starting
+herds fit" if none passes 1 to 3, or "can't be worked backward" and why.
+
+### What can be worked backward
+The final facts only tell the herders' herds, so no other start may lead to the same ones. If visitors
+take 1/2, 1/3 and 1/6 of an original herd, it ends empty whatever its size, and the story is refused.
+
+The key can undo gifts, doublings, loans, shares of what remains, and a share of a herd that nothing
+has yet been given to or taken from. A share of an original herd that has since changed is harder. The
+key draws that herd as equal boxes, and these limits apply:
+- It's the herd of the herder who's listed first, and a visitor takes the share.
+- All such shares count a loan of the same size, or none of them does.
+- The herd is at most 24 boxes. Fifths and sevenths together would need 35.
+- No box or animal is cut at any step, so the herd has to fill its boxes evenly.
+- A step can't take more boxes, or more loose animals, off a bar than it shows. That can rule out a
+  story in which the first herder receives many animals, or gives another herder a share of what
+  remains, before such a share.
+
 ## What's proved
 Of a riddle's numbers (src/riddle.stet):
 - The events and the final facts allow exactly one starting herd for each herder. That covers every
   herd that a 64-bit number can count, and not just those that the search tries.
 - No animal is created or lost.
 - Working backward finds each herder's true herd at every stage.
+
+Of a teacher's story, once its file has been read (src/fitting.stet):
+- The riddle has the story's events, in order, and as many herders. Any start that's given is the
+  answer.
+- Each herder starts with at least 6 animals, and never passes the level's limit.
+- The search misses no start: a story is refused for its numbers only if the program's checks turn
+  down every one. That those checks turn down just what rules 1 to 4 do is only tested.
 
 Of the story's sentences (src/wording.stet):
 - There's one for each event, in order, and one for each final fact.
@@ -56,8 +116,10 @@ is returned, and the final facts are true. It's proved that no riddle gets past 
 those holding.
 
 ## What's only tested
-- That the search finds a riddle, that it reveals no spare fact, and that herds and loans stay within
-  their limits.
+- That the search finds a riddle, that no riddle reveals a spare fact, that loans are needed and stay
+  within their limit, and that herds do in the program's own stories.
+- The reading of a story file, its names on the pages, the refusals and their reasons, that every
+  fraction or doubling moves an animal, and that consecutive seeds give every start.
 - That a seed gives the riddle that it gave before, for twelve seeds of each level.
 - The rest of the story's words, such as its fractions, counts and final facts. So it's only tested
   that the riddle a pupil reads is the one that's proved to have one answer.
@@ -71,9 +133,13 @@ those holding.
 - That the paper changes no word or number, and that the story keeps its type sizes on both.
 - That text stays on the page and clear of other text, on both papers. This goes by the program's own
   estimate of a line's width, and no test looks at a page in a viewer or prints one.
-- The options, the exit codes, the saving of files, and that neither page replaces the other.
+- The options, the exit codes, the saving of files, and that neither page replaces the other or the
+  story file.
 
 The scripts in test/ need python3. solve_pages.py reads some 450 printed stories, and solves each
 from its words by algebra. It then checks the key's answer, quotations, sentences and table against
 that solution, and that `--text` and Letter say the same as the A4 pages. A sentence that it can't
 account for fails, so new wording needs a new pattern there.
+
+own_stories.py makes up 300 story files, and tries every start of each in a slow model of rules 1 to
+4. The program has to give the model's starts or its refusal, and its pages are solved in the same way.
