@@ -1,10 +1,11 @@
 # Notes
 
 ## Open questions
-- Should the key learn to draw any herder's original herd as boxes? A teacher's story has to suit its
-  "present methods", which box only the first herder's, and only for shares that visitors take. So
-  the order of the `herder` lines can decide whether a story is refused.
-- Do É and E count as one initial? Today they don't, since the figures show them differently.
+- Should a story with fewer `tell` lines than herders be refused, or have facts added? The ticket says
+  that the final facts are the ones listed, and doesn't list this among its refusals. But `tell total`
+  alone, for two herders, leaves their herds open, against rule 4. So today it's refused, on its last
+  `tell` line. That holds even where only whole numbers or a total of 0 would rule out other starts,
+  since the key has no method for that (rule 6).
 
 ## Rules that must always hold
 1. No animal is ever split. Every fraction comes out whole, and nobody gives more than they have.
@@ -20,6 +21,8 @@
 10. The pages of a teacher's story tell the teacher's people and events, in order, and any start
     that's given is the answer.
 11. A teacher's story is refused for its numbers only if no start fits.
+12. Each fact that a teacher lists is told, in order, and is true.
+13. `tell` lines never change which start a seed gives.
 
 Rules 1 to 9 hold for a teacher's story too.
 
@@ -32,9 +35,11 @@ Rules 1 to 9 hold for a teacher's story too.
 - Visitors arrive with no animals, and never give or borrow any. A total at the end counts only the
   herders.
 - A loan is of one or two animals, and is only made when the next division needs it.
-- A riddle reveals one final fact for each herder. On the easy level, or with one herder, they're
-  plain counts. Otherwise at least one final herd has to be worked out. A herd that ends empty is
-  simply told, unless they all do.
+- Unless a teacher lists the final facts, a riddle reveals one for each herder. On the easy level, or
+  with one herder, they're plain counts. Otherwise at least one final herd has to be worked out. A
+  herd that ends empty is simply told, unless they all do.
+- If a teacher lists every herder and the total too, the key quotes them all, and has no final herd
+  to work out. If the herd that's left to work out is empty, it's still called 1 unit, but has no bar.
 - A herder starts with at least 6 animals, and never has more than 40, 60 or 72, by level. That
   counts borrowed animals. A visitor may have more.
 - In the key, a share of the original herd that can't be undone with plain numbers is drawn as equal
@@ -55,8 +60,8 @@ Rules 1 to 9 hold for a teacher's story too.
 - A story file is read from the top, and the first line that can't follow those above it is reported.
   So a second loan, or a wrong event after a loan, is reported on its own line, and the message names
   the loan's line too. A loan that's still open at the end, or isn't needed, is reported where it's
-  borrowed.
-- A story file has no events if all of its lines are blank or begin with `herder`.
+  borrowed. A `tell` line is judged by the herders above it.
+- A story file has no events if all of its lines are blank or begin with `herder` or `tell`.
 - A start that's under 6 or over the level's limit breaks a rule of the numbers, and not of the file.
 - A page would replace the story file if `--out`, `--key` or the shell sends it there, by any name.
 - The order in which seeds give a story's starts depends on its events, its given starts and the
