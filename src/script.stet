@@ -12,9 +12,18 @@ const largest_loan = 2
 // `line` is where the herder stands in the file, counting from 1.
 pub data Herder { start: Size?, line: Int }
 
+// A final fact that the teacher asks for. It gets its number once the start is chosen.
+pub type Tell = herd(Hand) | total
+
 // A teacher's story. `names` has the herders' and then the visitors', and `lines` has each event's.
-pub data Script { names: List<Text>, herders: List<Herder>, events: List<Event>, lines: List<Int> }
-  where 1 <= herders.size <= max_herders
+// If there are no `tells`, the final facts are left to the seed.
+pub data Script {
+  names: List<Text>,
+  herders: List<Herder>,
+  events: List<Event>,
+  lines: List<Int>,
+  tells: List<Tell>,
+} where 1 <= herders.size <= max_herders
 
 pub fn Script.herder_count(self) -> Herders { @herders.size }
 
@@ -25,7 +34,7 @@ pub fn at_line(line: Int, problem: Str) -> Refusal { Refusal { message: "line {l
 
 // Whether any line is meant as an event, even if it has a mistake.
 pub fn has_events(text: Str) -> Bool {
-  text.lines().any(line => line.words().first() is some(word) and word != "herder")
+  text.lines().any(line => line.words().first() is some(word) and word is not "herder" | "tell")
 }
 
 pub fn parse(text: Str) -> Script {
@@ -44,6 +53,7 @@ pub fn parse(text: Str) -> Script {
     herders: reader.herders,
     events: reader.events,
     lines: reader.lines,
+    tells: reader.tells,
   }
 }
 
@@ -61,6 +71,7 @@ type Reader {
   herders: List<Herder> = [],
   events: List<Event> = [],
   lines: List<Int> = [],
+  tells: List<Tell> = [],
   debt: Debt? = none,
 }
 
@@ -74,11 +85,17 @@ fn Reader.read(edit self, words: [Str], line: Int) {
       @add_herder(name, Herder { start, line })
     }
     ["herder", ..] => fail mistake(`a herder is written like "herder Omar" or "herder Omar 17"`)
+    ["tell", subject] => @add_tell(subject)
+    ["tell", ..] => fail mistake(`a final fact is written like "tell Omar" or "tell total"`)
     else => @add_event(words, line)
   }
 }
 
 fn Reader.add_herder(edit self, name: Str, herder: Herder) {
+  if not @tells.is_empty() {
+    fail mistake("the herders have to come before the final facts")
+  }
+
   if not @events.is_empty() { fail mistake("the herders have to come before the events") }
   if @herders.size == max_herders { fail mistake("a story has at most {max_herders} herders") }
   if @names.has(name) { fail mistake("{name} is already a herder") }
@@ -86,9 +103,29 @@ fn Reader.add_herder(edit self, name: Str, herder: Herder) {
   @herders.push(herder)
 }
 
+const herder_first: Str = `a story begins with a herder, as in "herder Omar"`
+
+fn Reader.add_tell(edit self, subject: Str) {
+  if @herders.is_empty() { fail mistake(herder_first) }
+
+  tell: Tell = if subject == "total" {
+    if @herders.size == 1 { fail mistake("a total needs more than one herder") }
+    :total
+  } else {
+    :herd(
+      @find_herder(subject)
+        else fail mistake("{subject} isn't a herder, and only a herder or the total can be told")
+    )
+  }
+
+  if @tells.has(tell) { fail mistake("\"tell {subject}\" is already listed") }
+  @tells.push(tell)
+}
+
 fn Reader.add_event(edit self, words: [Str], line: Int) {
-  if @herders.is_empty() {
-    fail mistake(`a story begins with a herder, as in "herder Omar"`)
+  if @herders.is_empty() { fail mistake(herder_first) }
+  if not @tells.is_empty() {
+    fail mistake("the events have to come before the final facts")
   }
 
   if @events.size == max_events { fail mistake("a story has at most {max_events} events") }
@@ -161,9 +198,13 @@ fn Reader.loan_of(self, herder: Hand) -> Loan? {
   if debt.loan.borrower == herder { debt.loan } else { none }
 }
 
+fn Reader.find_herder(self, name: Str) -> Hand? {
+  try @names[..@herders.size].find_where(known => known == name)
+}
+
 fn Reader.herder(self, name: Str) -> Hand {
   check_name(name)
-  @names[..@herders.size].find_where(known => known == name)
+  @find_herder(name)
     else fail mistake("{name} isn't a herder, and a visitor only receives gifts and shares")
 }
 

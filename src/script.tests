@@ -8,7 +8,7 @@ fn complaint(lines: Str) -> Text {
   "none"
 }
 
-test "every form is read, with its line" {
+test "every form of herder and event is read, with its line" {
   text = "\u{feff}herder Omar 17\r\n herder  Zoë\r\n\r\nOmar gives Zoë 7\n \t\nZoë doubles Omar\n"
     + "Omar borrows 1\nLucy takes 1/3 of Omar's original\n"
     + "Ben takes 2/5 of Omar's remainder and 2 more \nLucy takes 11/12 of Zoë's remainder\nOmar repays"
@@ -25,6 +25,7 @@ test "every form is read, with its line" {
       repay(0, 1),
     ],
     lines: [4, 6, 7, 8, 9, 10, 11],
+    tells: [],
   }
 }
 
@@ -38,6 +39,7 @@ test "the remainder of an untouched herd is the original herd, even with a loan"
 
 expect not has_events("") and not has_events("\u{feff}herder Omar\r\n\r\n herder 7 of 9")
 expect has_events("herder Omar\nOmar dances")
+expect not has_events("herder Omar\n tell Omar\ntell")
 
 test "a name has 2 to 10 letters, and begins with a capital" {
   for name in ["Al", "Maximilian", "McKay", "ÀÖØÞßöøÿzZ", "Þór"] {
@@ -134,6 +136,51 @@ test "a loan is followed by a share of the borrower's herd, and is repaid by the
     == "none"
 }
 
+test "the final facts are read in order, and don't count as events" {
+  story = "herder Al|herder Total{"|Al gives Cy 1".repeat(7)}"
+  expect parsed("{story}||  tell  Total \r|tell total|tell Al")
+    == Script { ..parsed(story), tells: [:herd(1), :total, :herd(0)] }
+}
+
+test "a line that breaks a rule of the final facts is named" {
+  forms = `a final fact is written like "tell Omar" or "tell total"`
+  no_herder = "isn't a herder, and only a herder or the total can be told"
+  cases: List<(Str, Text)> = [
+    ("tell", forms),
+    ("tell Bo 7", forms),
+    ("tell Bo total", forms),
+    ("tell Cy", "Cy {no_herder}"),
+    ("tell Di", "Di {no_herder}"),
+    ("tell bo", "bo {no_herder}"),
+    ("tell Total", "Total {no_herder}"),
+    ("tell Al", `"tell Al" is already listed`),
+    ("tell total", `"tell total" is already listed`),
+    ("herder Di", "the herders have to come before the final facts"),
+    ("Al gives Bo 1", "the events have to come before the final facts"),
+  ]
+  for (line, problem) in cases {
+    expect complaint("herder Al|herder Bo|Al gives Cy 1|tell Al|tell total||{line}|tell")
+      == "line 7: {problem}"
+  }
+
+  expect complaint("herder Al|Al gives Bo 1|tell total")
+    == "line 3: a total needs more than one herder"
+}
+
+test "a final fact that comes too early blames the first line that can't follow" {
+  (lines, message) = each(
+    ("tell total|herder Al|Al gives Bo 1", "line 1: a story begins with a herder"),
+    ("herder Al|tell Al|herder Bo|Al gives Bo 1", "line 3: the herders have to come before"),
+    ("herder Al|tell Al|Al gives Bo 1", "line 3: the events have to come before"),
+    (
+      "herder Al|Al borrows 1|Bo takes 1/2 of Al's original|tell Al|Al repays",
+      "line 5: the events",
+    ),
+    ("herder Al|Al borrows 1|Bo takes 1/2 of Al's original|tell Al", "line 2: this loan is never"),
+  )
+  expect complaint(lines).starts_with(message)
+}
+
 test "any text is read or refused, without a panic" (choices: List<u8>, noise: Text) {
   words: List<Str> = [
     "\n",
@@ -142,6 +189,8 @@ test "any text is read or refused, without a panic" (choices: List<u8>, noise: T
     "\nBo takes 1/2 of",
     "\nAl borrows 1",
     "\nAl repays",
+    "\ntell",
+    "total",
     "doubles",
     "Al",
     "Bo",
@@ -153,7 +202,7 @@ test "any text is read or refused, without a panic" (choices: List<u8>, noise: T
     "3",
     noise,
   ]
-  text = "herder Al\n" + choices.map(choice => words[choice % 16]).join(" ")
+  text = "herder Al\n" + choices.map(choice => words[choice % words.size]).join(" ")
   if has_events(text) {
     expect complaint(text) == "none" or complaint(text).starts_with("line ")
   }
