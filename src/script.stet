@@ -48,6 +48,17 @@ pub fn parse(text: Str) -> Script {
   }
 
   if reader.debt is some(debt) { fail at_line(debt.line, "this loan is never repaid") }
+
+  // No fact is listed twice, so one for each herder gives every final herd. Fewer leave one open.
+  needed = reader.herders.size
+  if reader.last_tell is some(line) and reader.tells.size < needed {
+    fail at_line(
+      line,
+      "the story can't be worked backward from so few final facts: "
+        + "{needed} herders need at least {needed} tell lines",
+    )
+  }
+
   Script {
     names: reader.names,
     herders: reader.herders,
@@ -72,6 +83,7 @@ type Reader {
   events: List<Event> = [],
   lines: List<Int> = [],
   tells: List<Tell> = [],
+  last_tell: Int? = none,  // Its line.
   debt: Debt? = none,
 }
 
@@ -85,7 +97,7 @@ fn Reader.read(edit self, words: [Str], line: Int) {
       @add_herder(name, Herder { start, line })
     }
     ["herder", ..] => fail mistake(`a herder is written like "herder Omar" or "herder Omar 17"`)
-    ["tell", subject] => @add_tell(subject)
+    ["tell", subject] => @add_tell(subject, line)
     ["tell", ..] => fail mistake(`a final fact is written like "tell Omar" or "tell total"`)
     else => @add_event(words, line)
   }
@@ -105,7 +117,7 @@ fn Reader.add_herder(edit self, name: Str, herder: Herder) {
 
 const herder_first: Str = `a story begins with a herder, as in "herder Omar"`
 
-fn Reader.add_tell(edit self, subject: Str) {
+fn Reader.add_tell(edit self, subject: Str, line: Int) {
   if @herders.is_empty() { fail mistake(herder_first) }
 
   tell: Tell = if subject == "total" {
@@ -120,6 +132,7 @@ fn Reader.add_tell(edit self, subject: Str) {
 
   if @tells.has(tell) { fail mistake("\"tell {subject}\" is already listed") }
   @tells.push(tell)
+  @last_tell = line
 }
 
 fn Reader.add_event(edit self, words: [Str], line: Int) {

@@ -181,6 +181,20 @@ test "a final fact that comes too early blames the first line that can't follow"
   expect complaint(lines).starts_with(message)
 }
 
+test "a story needs as many final facts as herders, if it lists any" {
+  too_few = "the story can't be worked backward from so few final facts:"
+  (two, three) =
+    ("herder Al|herder Bo|Al gives Bo 1", "herder Al|herder Bo|herder Cy|Al gives Bo 1")
+  tell = each("tell Al", "tell total")
+  expect complaint("{two}|{tell}||") == "line 4: {too_few} 2 herders need at least 2 tell lines"
+  expect complaint("{three}|{tell}|tell Bo")
+    == "line 6: {too_few} 3 herders need at least 3 tell lines"
+
+  expect complaint("herder Al|Al gives Bo 1|tell Al") == "none"
+  expect complaint("{two}|{tell}|tell Bo") == "none"
+  expect complaint("{three}|{tell}|tell Bo|tell Cy") == "none"
+}
+
 test "any text is read or refused, without a panic" (choices: List<u8>, noise: Text) {
   words: List<Str> = [
     "\n",
