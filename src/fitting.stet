@@ -41,9 +41,21 @@ pub fn make(script: Script, level: Level, seed: u32) -> Riddle {
   start = starts[seed % starts.size]
   prove keeps_limits(script, level, start)
 
-  var rng = random.stream(seed, Int(level))
-  told = maker.choose_facts(final_herds(script, start), script.herder_count(), level, edit rng)
+  told = final_facts(script, final_herds(script, start), level, seed)
   Riddle.of(puzzle(script, told), start) else panic("the facts settle the same final herds")
+}
+
+// The facts that the teacher lists, or else those that the seed picks.
+fn final_facts(script: Script, herds: Herds, level: Level, seed: u32) -> List<Fact> {
+  if script.tells.is_empty() {
+    var rng = random.stream(seed, Int(level))
+    return maker.choose_facts(herds, script.herder_count(), level, edit rng)
+  }
+
+  script.tells.map(tell => match tell {
+    :herd(who) => Fact.has(who, herds[who])
+    :total => Fact.together(herds[..script.herders.size].sum())
+  })
 }
 
 // Whether someone may start with this herd: the one that's given, any within the level's limits for

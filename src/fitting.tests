@@ -143,3 +143,25 @@ test "a story that can't be worked backward is told why" {
     expect outcome(lines) == "the story can't be worked backward: {why}"
   }
 }
+
+test "the listed facts are told in order, and leave the start as it was" (level: Level, seed: u32) {
+  story = "herder Al|herder Bo|herder Cy 9|Al doubles Bo|Di takes 1/3 of Al's remainder"
+  chosen = make(parsed(story), level, seed)
+  [al, bo, cy, ..] = chosen.stages[2].herds
+  total = Fact.together(al + bo + cy)
+  cases: List<(Str, List<Fact>)> = [
+    ("tell Cy|tell Al|tell Bo", [:has(2, cy), :has(0, al), :has(1, bo)]),
+    ("tell total|tell Cy|tell Bo", [total, :has(2, cy), :has(1, bo)]),
+    ("tell Al|tell Cy|tell total", [:has(0, al), :has(2, cy), total]),
+    ("tell Bo|tell total|tell Al|tell Cy", [:has(1, bo), total, :has(0, al), :has(2, cy)]),
+  ]
+  for (tells, told) in cases {
+    made = make(parsed("{story}|{tells}"), level, seed)
+    expect made.puzzle.facts == told and made.stages == chosen.stages
+  }
+}
+
+test "the listed facts may leave an empty herd to be worked out" {
+  expect outcome("herder Al|herder Bo 7|Al gives Cy 40|tell Bo|tell total") == "40+7"
+  expect outcome("herder Al|herder Bo|Al gives Cy 40|Bo gives Cy 40|tell total|tell Al") == "40+40"
+}

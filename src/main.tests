@@ -375,3 +375,205 @@ test "the other options work with a teacher's story" with scenarios {
     expect read_file("again") == read_file("key.svg")
   })
 }
+
+test "a story can end as it does in the book, on the hard level" with scenarios {
+  with_tool(() => {
+    write_story("""
+      herder Ann 39
+      herder Ben 21
+      herder Cat 12
+      Ann doubles Ben
+      Ann doubles Cat
+      Ben doubles Ann
+      Ben doubles Cat
+      Cat doubles Ann
+      Cat doubles Ben
+      tell Ann
+      tell Ben
+      tell Cat
+
+      """)
+    result = run_command("--story story.txt --level hard --seed 1 --animal camel --text")
+    expect result.exit_code == 0 and result.stdout == """
+      The Neighbors' Camels
+
+      Ann, Ben and Cat are neighbors, and each keeps a herd of camels.
+
+      1. Ann gives Ben as many camels as Ben already has, doubling Ben's herd.
+      2. Ann gives Cat as many camels as Cat already has, doubling Cat's herd.
+      3. Ben gives Ann as many camels as Ann already has, doubling Ann's herd.
+      4. Ben gives Cat as many camels as Cat already has, doubling Cat's herd.
+      5. Cat gives Ann as many camels as Ann already has, doubling Ann's herd.
+      6. Cat gives Ben as many camels as Ben already has, doubling Ben's herd.
+
+      At the end:
+      - Ann has 24 camels.
+      - Ben has 24 camels.
+      - Cat has 24 camels.
+
+      How many camels did Ann, Ben and Cat each have at the start?
+
+      An "original herd" is that person's herd at the very start. "What remains" is all that's in the herd at that moment.
+
+      Sharing Out the Herd: own story, level hard, seed 1
+
+      """
+  })
+}
+
+test "the key quotes the listed facts in order, and works from them" with scenarios {
+  with_tool(() => {
+    write_story("""
+      herder Ann 16
+      herder Ben 20
+      Ben takes 1/4 of Ann's original
+      Ann takes 1/3 of Ben's remainder
+      tell total
+      tell Ben
+
+      """)
+    result =
+      run_command("--story story.txt --level easy --seed 1 --animal goat --text --key /dev/stdout")
+    expect result.exit_code == 0 and result.stdout == """
+      The Neighbors' Goats
+
+      Ann and Ben are neighbors, and each keeps a herd of goats.
+
+      1. Ben takes one quarter of Ann's original herd.
+      2. Ann takes one third of what remains in Ben's herd.
+
+      At the end:
+      - Together, Ann and Ben have 36 goats.
+      - Ben has 16 goats.
+
+      How many goats did Ann and Ben each have at the start?
+
+      An "original herd" is that person's herd at the very start. "What remains" is all that's in the herd at that moment.
+
+      Sharing Out the Herd: own story, level easy, seed 1
+      At the start, Ann had 16 goats and Ben had 20 goats.
+
+      Start from the end: Together, Ann and Ben have 36 goats. Ben has 16 goats.
+        Call Ann's herd 1 unit. Ben has 16.
+        Together they have 1 unit + 16, which is 36.
+        So 1 unit is 36 − 16 = 20.
+        At the end, Ann has 20 and Ben has 16.
+
+      Undo event 2: Ann takes one third of what remains in Ben's herd.
+        What Ben kept is two thirds, so one third is 16 ÷ 2 = 8.
+        Ben had 3 × 8 = 24.
+        Ann took 24 − 16 = 8.
+        Ann had 20 − 8 = 12.
+
+      Undo event 1: Ben takes one quarter of Ann's original herd.
+        What Ann kept is three quarters, so one quarter is 12 ÷ 3 = 4.
+        Ann had 4 × 4 = 16.
+        Ben took 16 − 12 = 4.
+        Ben had 24 − 4 = 20.
+
+      Check by playing the story forward
+        After      Ann  Ben  In all
+        the start   16   20      36
+        event 1     12   24      36
+        event 2     20   16      36
+
+      Sharing Out the Herd: own story, level easy, seed 1
+
+      """
+  })
+}
+
+test "seven events can be followed by final facts" with scenarios {
+  with_tool(() => {
+    write_story(
+      "herder Omar\r\nherder Zoë\r\nherder Ines\r\nOmar borrows 1\r\n"
+        + "Lucy takes 1/3 of Omar's original\r\nOmar repays\r\nOmar gives Zoë 7\r\n"
+        + "Zoë doubles Omar\r\nLucy takes 2/5 of Zoë's remainder and 2 more\r\n"
+        + "Ines gives Omar 3\r\n\r\n  tell  Ines\r\ntell total\r\ntell Omar"
+    )
+    result = run_command("--story story.txt --level medium --seed 9 --animal sheep --text")
+    expect result.exit_code == 0 and result.stdout == """
+      Omar and the Borrowed Sheep
+
+      Omar, Zoë and Ines are neighbors, and each keeps a herd of sheep. Lucy comes to visit, bringing no sheep.
+
+      1. To make the next division work, Omar borrows 1 sheep from a trader.
+      2. Lucy takes one third of Omar's original herd, counting the borrowed sheep.
+      3. Omar returns the borrowed sheep to the trader.
+      4. Omar gives Zoë 7 sheep.
+      5. Zoë gives Omar as many sheep as Omar already has, doubling Omar's herd.
+      6. Lucy takes two fifths of what remains in Zoë's herd, and then 2 more from Zoë.
+      7. Ines gives Omar 3 sheep.
+
+      At the end:
+      - Ines has 50 sheep.
+      - Together, Omar, Zoë and Ines have 76 sheep.
+      - Omar has 7 sheep.
+
+      How many sheep did Omar, Zoë and Ines each have at the start?
+
+      An "original herd" is that person's herd at the very start. "What remains" is all that's in the herd at that moment.
+
+      Sharing Out the Herd: own story, level medium, seed 9
+
+      """
+  })
+}
+
+test "a herd that's listed may be empty" with scenarios {
+  with_tool(() => {
+    write_story("""
+      herder Omar 12
+      herder Zoë 9
+      Omar gives Zoë 4
+      Lucy takes 1/2 of Omar's remainder and 4 more
+      tell Zoë
+      tell Omar
+
+      """)
+    result = run_command("--story story.txt --level medium --seed 2 --animal llama --text")
+    expect result.exit_code == 0 and result.stdout == """
+      The Neighbors' Llamas
+
+      Omar and Zoë are neighbors, and each keeps a herd of llamas. Lucy comes to visit, bringing no llamas.
+
+      1. Omar gives Zoë 4 llamas.
+      2. Lucy takes one half of what remains in Omar's herd, and then 4 more from Omar.
+
+      At the end:
+      - Zoë has 13 llamas.
+      - Omar has no llamas left.
+
+      How many llamas did Omar and Zoë each have at the start?
+
+      An "original herd" is that person's herd at the very start. "What remains" is all that's in the herd at that moment.
+
+      Sharing Out the Herd: own story, level medium, seed 2
+
+      """
+  })
+}
+
+test "a story with wrong final facts, or too few, gets no page" with scenarios {
+  with_tool(() => {
+    omar = "herder Omar\nherder Zoë\nLucy takes 1/3 of Omar's original\nZoë gives Omar 2\n"
+    ann = "herder Ann 16\nherder Ben 20\nBen takes 1/4 of Ann's original\n"
+      + "Ann takes 1/3 of Ben's remainder\n"
+    cases: List<(Text, Str)> = [
+      ("{omar}\ntell Omar\ntell Zoë\ntell Lucy\n", "line 8: Lucy isn't a herder"),
+      ("{ann}tell Ann\ntell Ben\ntell Ann\n", `line 7: "tell Ann" is already listed`),
+      (
+        "herder Omar\nLucy takes 1/3 of Omar's original\ntell Omar\ntell total\n",
+        "line 4: a total needs more than one herder",
+      ),
+      ("{ann}tell Ann\ntell Ben\n\nAnn gives Ben 2\n", "line 8: the events have to come before"),
+      ("{ann}tell total\n", "line 5: the story can't be worked backward from so few final facts"),
+      ("herder Omar\ntell Omar\n", "the story file has no events"),
+    ]
+    pages = each("--animal goat --text", "--out story.svg --key key.svg")
+    for (text, message) in cases {
+      write_story(text)
+      expect refusal("--level medium {pages}").starts_with("herd: {message}")
+    }
+  })
+}
