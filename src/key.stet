@@ -292,7 +292,9 @@ fn original_herd(riddle: Riddle, cast: Cast) -> Text {
 fn finding_the_end(riddle: Riddle, cast: Cast) -> Step {
   Puzzle { herders, facts, .. } = riddle.puzzle
   ending = riddle.working.ending
-  is_told = facts.all(fact => fact is :has(_, _))
+
+  // A teacher may list the total as well as every herd, and then there's still nothing to work out.
+  is_told = facts.count(fact => fact is :has(_, _)) == herders
   var step = Step {
     heading: "Start from the end",
     recap: facts.map(fact => wording.fact_sentence(fact, herders, cast)).join(" "),

@@ -77,6 +77,29 @@ test "final herds that are simply told are each drawn, with nothing to work out"
     == ["Amira at the end: 5", "Bashir at the end: 14"]
 }
 
+test "a total that's listed beside every herd is quoted, and leaves nothing to work out" {
+  told: List<Fact> = [:together(19), :has(1, 14), :has(0, 5)]
+  riddle = Riddle.of(Puzzle { herders: 2, events: [double(0, 1)], facts: told }, [
+    12, 7, 0, 0, 0, 0,
+  ]) else panic("it's a riddle")
+  step = finding_the_end(riddle, people())
+  expect step.recap
+    == "Together, Amira and Bashir have 19 camels. Bashir has 14 camels. Amira has 5 camels."
+  expect step.lines == []
+  expect step.bars.map(bar => "{bar.label}: {step.in_words(bar.total())}")
+    == ["Amira at the end: 5", "Bashir at the end: 14"]
+}
+
+test "an empty herd is worked out from the total like any other" {
+  riddle = example([gift(0, 1, 12)], [:has(1, 19), :together(19)], [12, 7, 0, 0, 0, 0])
+  expect finding_the_end(riddle, people()).lines == [
+    "Call Amira's herd 1 unit. Bashir has 19.",
+    "Together they have 1 unit + 19, which is 19.",
+    "So 1 unit is 19 − 19 = 0.",
+    "At the end, Amira has 0 and Bashir has 19.",
+  ]
+}
+
 test "the final herds are worked out in units" {
   told: List<Fact> = [:compared(Comparison { who: 1, other: 0, more: 9 }), :together(19)]
   expect finding_the_end(example([double(0, 1)], told, [12, 7, 0, 0, 0, 0]), people()).lines == [
