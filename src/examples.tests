@@ -1,5 +1,7 @@
 // Short ways to write events, and some old riddles whose answers are well known.
+import ./backward { Puzzle }
 import ./cast { Animal, Cast }
+import ./facts { Fact }
 import ./story { Basis, Count, Event, Fraction, Hand, Loan, Share, Transfer }
 
 pub fn share(
@@ -71,7 +73,7 @@ pub fn people_named(sizes: [u8; 6], widths: [u8; 6]) -> Cast {
 pub fn widest_people() -> Cast { people_named([8; 6], [4; 6]) }
 
 // Seven events with long sentences, among three herders who start with 59, 36 and 12.
-pub fn longest_story() -> List<Event> {
+fn longest_story() -> List<Event> {
   [
     gift(1, 0, 11),
     borrow(0, 2),
@@ -81,6 +83,13 @@ pub fn longest_story() -> List<Event> {
     share(2, 5, (11, 12), :original, extra: 1),
     repay(0, 2),
   ]
+}
+
+// Only a teacher can add the fourth fact.
+pub fn longest_puzzle(has_spare_fact: Bool) -> Puzzle {
+  var told: List<Fact> = [:has(1, 65), :has(2, 0), :together(69)]
+  if has_spare_fact { told.push(:has(0, 4)) }
+  Puzzle { herders: 3, events: longest_story(), facts: told }
 }
 
 // All the text on an SVG page, in order, with a space between lines.

@@ -1,4 +1,3 @@
-import ./backward { Puzzle }
 import ./cast { Cast }
 import ./drawing
 import ./examples { people }
@@ -106,12 +105,7 @@ test "the widest sum has a line to itself, and stops short of the bars" {
 }
 
 fn expect_room_for(named: Cast, paper: Paper) {
-  puzzle = Puzzle {
-    herders: 3,
-    events: examples.longest_story(),
-    facts: [:has(1, 65), :has(2, 0), :together(69)],
-  }
-
+  puzzle = examples.longest_puzzle(has_spare_fact: each(false, true))
   made = Riddle.of(puzzle, [59, 36, 12, 0, 0, 0]) else panic("it's a riddle")
   answers = key.explain(made, named)
   svg = draw(answers, "{named.name(0)} and the Borrowed Camels", "footer", paper)
@@ -147,4 +141,13 @@ test "the narrowest cells of a teacher's story can be seen, and their numbers ha
   cells =
     drawing.shapes_of(svg).filter(shape => shape.tag == "rect" and shape.get("stroke") == page.ink)
   expect cells.all(cell => cell.number("width") >= 4)
+}
+
+test "an empty herd that's called 1 unit has no bar" {
+  own = script.parse("herder Al 9\nherder Bo 7\nAl gives Cy 9\ntell Bo\ntell total")
+  answers = key.explain(fitting.make(own, :easy, 1), people())
+  svg = draw(answers, "title", "footer", each(Paper.all))
+  expect drawing.misplaced_text(svg) == []
+  expect examples.words_of(svg)
+    .contains("Amira at the end: 1 unit (no bar, since the herd is empty) Bashir at the end: 7 7")
 }

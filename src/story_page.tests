@@ -159,18 +159,12 @@ test "the working space takes the room that's left on the paper" (level: Level, 
 expect work_space(:hard, 1, :letter) is none
 expect work_space(:hard, 3, :letter) is not none
 
-fn longest_page(named: Cast, paper: Paper) -> Text {
-  puzzle = Puzzle {
-    herders: 3,
-    events: examples.longest_story(),
-    facts: [:has(1, 65), :has(2, 0), :together(69)],
-  }
-
-  draw(puzzle, named, "footer", paper)
+fn longest_page(named: Cast, paper: Paper, has_spare_fact: Bool = false) -> Text {
+  draw(examples.longest_puzzle(has_spare_fact), named, "footer", paper)
 }
 
 fn expect_room_for(named: Cast, paper: Paper) {
-  svg = longest_page(named, paper)
+  svg = longest_page(named, paper, has_spare_fact: each(false, true))
   expect drawing.misplaced_text(svg) == []
 
   shapes = drawing.shapes_of(svg)
