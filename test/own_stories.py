@@ -3,6 +3,7 @@
 
 The model tries every start. If none fits, the program has to give the right refusal. Otherwise
 consecutive seeds have to give the model's starts, and the pages have to pass solve_pages.py.
+Each story that fits is then given tell lines, which may change only its final facts.
 """
 import os
 import random
@@ -194,6 +195,35 @@ def answer(level, seed):
     return tuple(map(int, re.findall(r"\d+", re.search("At the start, .*", done.stdout)[0])))
 
 
+def sentence_for(subject, story):
+    """What a tell line has to say, going by the herds that the story ended with before it had any."""
+    end, animals = story.stages[-1][0], story.animals
+    count = sum(end[herder] for herder in story.herders) if subject == "total" else end[subject]
+    counted = f"{count} {animals.removesuffix('s') if count == 1 else animals}"
+    if subject == "total":
+        return f"Together, {solve_pages.listed(story.herders)} have {counted}."
+    return f"{subject} has {counted}." if count else f"{subject} has no {animals} left."
+
+
+def check_tells(rng, level, seed, story):
+    """Adds tell lines to the file that gave `story`, and returns what became of them."""
+    subjects = story.herders + ["total"] * (len(story.herders) > 1)
+    tells = rng.sample(subjects, rng.randint(max(1, len(story.herders) - 1), len(subjects)))
+    text = Path("own.txt").read_text("utf-8") + "".join(f"\ntell {subject}" for subject in tells)
+    Path("own.txt").write_text(text, "utf-8")
+
+    spare = len(tells) - len(story.herders)
+    if spare < 0:
+        done = run(level, seed)
+        refusal = f"herd: line {len(text.splitlines())}: the story can't be worked backward from so few final facts"
+        assert (done.returncode, done.stdout) == (1, "") and done.stderr.startswith(refusal), (level, done.stderr)
+        return "told, but not with too few facts"
+
+    facts = [sentence_for(subject, story) for subject in tells]
+    assert solve_pages.check(level, seed, "own.txt", spare) == story._replace(facts=facts)
+    return "told with a spare fact" if spare else "told"
+
+
 def check(rng):
     """Returns what became of one story."""
     level, seed = rng.choice(list(LIMITS)), rng.randrange(2**31)
@@ -219,7 +249,7 @@ def check(rng):
         event._replace(kind="original") if is_of_original(events, at) else event for at, event in enumerate(events)]
     has_counts = all(re.fullmatch(r"\w+ has (\d+ \w+|no \w+ left)\.", fact) for fact in story.facts)
     assert has_counts == (level == "easy" or len(given) == 1)
-    return "told"
+    return check_tells(rng, level, seed, story)
 
 
 if __name__ == "__main__":
@@ -230,5 +260,5 @@ if __name__ == "__main__":
         except Exception:
             print(f"story {number}:\n{Path('own.txt').read_text('utf-8')}", file=sys.stderr)
             raise
-    assert len(outcomes) == 4, outcomes
+    assert len(outcomes) == 6, outcomes
     print(dict(outcomes))

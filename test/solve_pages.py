@@ -101,7 +101,7 @@ def gap(fact, herds, one):
     return sum(herds[name] for name in re.findall(NAME, m[1])) - one * int(m[2])
 
 
-def only_solution(herders, everyone, events, facts):
+def only_solution(herders, everyone, events, facts, spare):
     def gaps(start, one):
         end = play(events, {name: start.get(name, 0) for name in everyone}, one)[-1][0]
         return [Fraction(gap(fact, end, one)) for fact in facts]
@@ -109,8 +109,8 @@ def only_solution(herders, everyone, events, facts):
     # The story is linear, so each herder's column comes from playing it with one animal.
     columns = [gaps({herder: 1}, 0) for herder in herders] + [[-g for g in gaps({}, 1)]]
     rows = [list(row) for row in zip(*columns)]
-    assert len(rows) == len(herders), "a fact is missing, or one is spare"
-    for at in range(len(rows)):
+    assert len(rows) == len(herders) + spare, "a fact is missing, or one is spare"
+    for at in range(len(herders)):
         pivot = next((i for i in range(at, len(rows)) if rows[i][at]), None)
         assert pivot is not None, "the facts allow more than one start"
         rows[at], rows[pivot] = rows[pivot], rows[at]
@@ -118,6 +118,7 @@ def only_solution(herders, everyone, events, facts):
         for i, row in enumerate(rows):
             if i != at:
                 rows[i] = [x - row[at] * y for x, y in zip(row, rows[at])]
+    assert not any(row[-1] for row in rows[len(herders):]), "the facts disagree"
     return {name: 0 for name in everyone} | {name: row[-1] for name, row in zip(herders, rows)}
 
 
@@ -154,7 +155,8 @@ def check_sentences(step, box, truths):
 
 def check_ending(step, story):
     assert step.heading == "Start from the end" and step.recap == " ".join(story.facts)
-    if all(re.fullmatch(r"\w+ has (\d+ \w+|no \w+ left)\.", fact) for fact in story.facts):
+    counts = [re.fullmatch(r"(\w+) has (\d+ \w+|no \w+ left)\.", fact) for fact in story.facts]
+    if {count[1] for count in counts if count} == set(story.herders):
         assert not step.sentences
         return
 
@@ -355,8 +357,8 @@ def check_letter(command):
         assert name == "key.svg" or height == 1056 or "--story" in command and is_full, "the story keeps its type sizes"
 
 
-def check(level, seed, story_file=None):
-    """Returns the story that the pages tell."""
+def check(level, seed, story_file=None, spare=0):
+    """Returns the story that the pages tell. `spare` is how many more facts the file lists than it needs."""
     own = ["--story", story_file] if story_file else []
     command = [os.environ["PROGRAM"], *own, "--level", level, "--seed", str(seed)]
     subprocess.run([*command, "--out", "story.svg", "--key", "key.svg"], check=True, timeout=60)
@@ -371,7 +373,7 @@ def check(level, seed, story_file=None):
     herders, everyone = re.findall(NAME, opening[0]), re.findall(NAME, " ".join(opening))
     assert re.findall(NAME, joined(page, 17)) == ["How", *herders], "the question asks for each herder"
 
-    start = only_solution(herders, everyone, events, facts)
+    start = only_solution(herders, everyone, events, facts, spare)
     stages = play(events, start, 1)
     for herds, loan in stages:
         assert all(herd >= 0 and herd == int(herd) for herd in herds.values()), herds
