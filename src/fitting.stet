@@ -5,7 +5,7 @@ import ./facts { Fact }
 import ./maker { smallest_herd }
 import ./plot { Level }
 import ./riddle { Riddle }
-import ./script { Refusal, Script, at_line }
+import ./script { Refusal, Script, Tell, at_line }
 import ./story { Event, Hand, Herds, Stage }
 
 pub fn make(script: Script, level: Level, seed: u32) -> Riddle {
@@ -20,6 +20,16 @@ pub fn make(script: Script, level: Level, seed: u32) -> Riddle {
   claim if succeeds {
     (every hand in 0..script.herders.size { result.stages[0].herds[hand] >= 6 })
       and every stage in result.stages { is_within(stage, script.herders.size, level) }
+  }
+
+  // If the teacher lists final facts, the riddle has just those, in order, and they're true.
+  claim if succeeds and not script.tells.is_empty() {
+    are_as_listed(result.puzzle.facts, script.tells)
+      and facts.all_true(
+        result.puzzle.facts,
+        result.puzzle.herders,
+        result.stages[script.events.size].herds,
+      )
   }
 
   // A story is refused only if every start fails one of the two checks.
@@ -45,8 +55,22 @@ pub fn make(script: Script, level: Level, seed: u32) -> Riddle {
   Riddle.of(puzzle(script, told), start) else panic("the facts settle the same final herds")
 }
 
+spec fn is_about(fact: Fact, tell: Tell) -> Bool {
+  match fact {
+    :has(who, _) => tell == :herd(who)
+    :together(_) => tell == :total
+    :compared(_) => false
+  }
+}
+
+spec fn are_as_listed(told: [Fact], tells: [Tell]) -> Bool {
+  told.size == tells.size and every at, tell in tells { is_about(told[at], tell) }
+}
+
 // The facts that the teacher lists, or else those that the seed picks.
 fn final_facts(script: Script, herds: Herds, level: Level, seed: u32) -> List<Fact> {
+  claim script.tells.is_empty() or are_as_listed(result, script.tells)
+
   if script.tells.is_empty() {
     var rng = random.stream(seed, Int(level))
     return maker.choose_facts(herds, script.herder_count(), level, edit rng)
