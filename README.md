@@ -29,7 +29,8 @@ use a wider typeface, and then some lines can touch.
 
 ## Your own story
 With `--story FILE`, you write the events, and the program finds the numbers, chooses the final facts
-and makes both pages. The file is UTF-8, with one item to a line. This one has every form:
+unless you list them, and makes both pages. The file is UTF-8, with one item to a line. This one has
+every form:
 
     herder Omar 17
     herder Zoë
@@ -39,12 +40,15 @@ and makes both pages. The file is UTF-8, with one item to a line. This one has e
     Omar gives Zoë 7
     Zoë doubles Omar
     Lucy takes 2/5 of Zoë's remainder and 2 more
+    tell Zoë
+    tell total
 
-- One to three herders come first, each with or without a start. One to seven events follow.
+- One to three herders come first, each with or without a start. One to seven events follow, and then
+  any `tell` lines, which don't count as events.
 - Any other name is a visitor, who only receives gifts and shares. There are six people at most, and
   nobody gives to themselves.
 - A name has 2 to 10 letters, plain or accented (À to ÿ), and begins with a capital. No two share an
-  initial.
+  initial. É and E are different initials.
 - A fraction is between 0 and 1, in lowest terms, with a denominator up to 12. Either kind of share
   may have "and N more". Gifts and extras are 1 to 72.
 - A loan is of 1 or 2, and the next event is a share of the borrower's herd. It's repaid before any
@@ -57,12 +61,29 @@ Starting herds fit if:
 3. Each loan is needed: without it, the next share wouldn't come out whole.
 4. The story can be worked backward, as below.
 
-On the easy level, or with one herder, the final facts are plain counts. Otherwise a final herd has to
-be worked out. If several starts fit, consecutive seeds give every one, in a shuffled order, before any
-repeats. So a class can have one story with different answers.
+If several starts fit, consecutive seeds give every one, in a shuffled order, before any repeats. So a
+class can have one story with different answers.
 
 A story that's refused gets no page. The message names the line that's wrong, or says "no starting
 herds fit" if none passes 1 to 3, or "can't be worked backward" and why.
+
+### Choosing the ending
+With `tell` lines, the final facts are the ones that you list, in that order, at any level and for
+every seed. The key quotes them in that order too. The lines never change which start a seed gives.
+
+| Line | Final fact |
+|-|-|
+| `tell Zoë` | "Zoë has 28 goats." or "Zoë has no goats left." |
+| `tell total` | "Together, Omar and Zoë have 36 goats." Visitors' animals aren't counted. |
+
+- A line has one herder's name, or `total` if there's more than one herder. A visitor can't be told.
+- No fact is listed twice, and no herder or event comes after a `tell` line.
+- List at least as many facts as there are herders, or the story is refused, since a final herd would
+  be left open. List every herder to leave nothing to work out, or the total in place of one of them
+  to have pupils find that herd first. You may also list every herder and the total.
+
+Without these lines, the final facts are plain counts on the easy level, or with one herder. Otherwise
+the seed picks them, and a final herd has to be worked out.
 
 ### What can be worked backward
 The final facts only tell the herders' herds, so no other start may lead to the same ones. If visitors
@@ -90,6 +111,7 @@ Of a teacher's story, once its file has been read (src/fitting.stet):
 - The riddle has the story's events, in order, and as many herders. Any start that's given is the
   answer.
 - Each herder starts with at least 6 animals, and never passes the level's limit.
+- If the story lists final facts, the riddle has just those, in order, and they're true.
 - The search misses no start: a story is refused for its numbers only if the program's checks turn
   down every one. That those checks turn down just what rules 1 to 4 do is only tested.
 
@@ -116,10 +138,11 @@ is returned, and the final facts are true. It's proved that no riddle gets past 
 those holding.
 
 ## What's only tested
-- That the search finds a riddle, that no riddle reveals a spare fact, that loans are needed and stay
-  within their limit, and that herds do in the program's own stories.
+- That the search finds a riddle, that no riddle reveals a spare fact unless a teacher lists it, that
+  loans are needed and stay within their limit, and that herds do in the program's own stories.
 - The reading of a story file, its names on the pages, the refusals and their reasons, that every
   fraction or doubling moves an animal, and that consecutive seeds give every start.
+- That `tell` lines don't change a seed's start, and that as many facts as herders are always enough.
 - That a seed gives the riddle that it gave before, for twelve seeds of each level.
 - The rest of the story's words, such as its fractions, counts and final facts. So it's only tested
   that the riddle a pupil reads is the one that's proved to have one answer.
@@ -143,3 +166,4 @@ account for fails, so new wording needs a new pattern there.
 
 own_stories.py makes up 300 story files, and tries every start of each in a slow model of rules 1 to
 4. The program has to give the model's starts or its refusal, and its pages are solved in the same way.
+Each story that fits is then run again with `tell` lines, which may change only its final facts.
