@@ -111,9 +111,11 @@ Of a teacher's story, once its file has been read (src/fitting.stet):
 - The riddle has the story's events, in order, and as many herders. Any start that's given is the
   answer.
 - Each herder starts with at least 6 animals, and never passes the level's limit.
-- If the story lists final facts, the riddle has just those, in order, and they're true.
-- The search misses no start: a story is refused for its numbers only if the program's checks turn
-  down every one. That those checks turn down just what rules 1 to 4 do is only tested.
+- If the story lists final facts, the riddle has just those, in order. That they're true is checked for
+  every riddle, as below.
+- Every start is tried before a story is refused for its numbers. Judging each start is only tested, so
+  it isn't proved that a story is refused only if no start fits. REVIEWS.md has stories that are wrongly
+  refused for needing too many boxes.
 
 Of the story's sentences (src/wording.stet):
 - There's one for each event, in order, and one for each final fact.
@@ -128,18 +130,22 @@ Of the key (src/key.stet):
   person's true herd at every stage. The numbers under "On loan" are true, and the last column is
   always the total at the start.
 
-These proofs stop before anything is laid out as SVG or as text. They're about the riddles that get
-made, and don't say that the search finds one, or that the program never panics.
+These proofs stop before anything is laid out as SVG or as text. They also leave out the numbers in the
+sentences, and the answer at the top of the key. They're about the riddles that get made, and don't say
+that the search finds one, or that the program never panics.
 
 ## What's checked for every riddle
-The search only proposes riddles. Each is played forward, and is thrown away unless every fraction
-comes out whole, nobody gives more than they have, only herders give or borrow, every borrowed animal
-is returned, and the final facts are true. It's proved that no riddle gets past this check without
-those holding.
+Every riddle, a teacher's too, is played forward and then worked backward. It gets no pages unless:
+- Every fraction comes out whole, and nobody gives more than they have.
+- Only herders give or borrow, and every borrowed animal is returned.
+- The final facts are true, and working backward from them leads to one start.
+
+It's proved that no riddle gets past this check without those holding.
 
 ## What's only tested
-- That the search finds a riddle, that no riddle reveals a spare fact unless a teacher lists it, that
-  loans are needed and stay within their limit, and that herds do in the program's own stories.
+- That the search finds a riddle, and that no riddle reveals a spare fact unless a teacher lists it.
+- That each loan is needed, and is of 1 or 2 animals.
+- That herds stay within the level's limit in the program's own stories.
 - The reading of a story file, its names on the pages, the refusals and their reasons, that every
   fraction or doubling moves an animal, and that consecutive seeds give every start.
 - That `tell` lines don't change a seed's start, and that as many facts as herders are always enough.
