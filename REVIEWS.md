@@ -70,3 +70,42 @@ test/own_stories.py refuses them too. (A fifth and then a seventh, README.md's e
   markup in a name, a herder called Total, a story twice over, and herds that end empty.
 - Some 40 ways to read and save: links, pipes, redirections, missing folders and a full disk.
 - Three unknown starts on the hard level took 0.1 s, and 0.2 s after five million blank lines.
+
+## 2027-01-09, a second review, of ccab00c
+No new bug. The one above is still open: the 41 camels are still refused. I looked where that review
+didn't, at printing, the drawn bars, the reasons for refusals, whole rounds of seeds and older pages.
+
+### For the owner to decide
+1. **A small herd's bar is hard to read beside a large one's.** Take `herder Omar 12`, `herder Zoë 60`,
+   `Zoë takes 7/12 of Omar's original`, with `--level hard --seed 1`. In the key, Omar's twelve cells are
+   too narrow for their numbers, so a row of 1s goes under the bar, and half of them lie past its end.
+   A box or unit that narrow gets no number or "?" at all. The captions and sums are right. A number
+   was over 10 dots from its cell in 16 of 7,185 teachers' keys.
+2. **A short, ordinary story is refused, with a reason that's hard to act on.** Take `herder Omar`,
+   `herder Zoë`, `Zoë takes 1/2 of Omar's original`, `Lucy takes 1/3 of Omar's original`. The message is
+   that the key "would have to cut a box or an animal, or take more boxes or more loose animals off a bar
+   than it shows". It names no event, and suggests that another herd might do, but none does. This is
+   README.md's last limit, though its example is a share of what remains.
+3. **A sketch leaves out the loan if the share has an extra.** After `herder Omar 17` and
+   `Omar borrows 1`, `Lucy takes 1/3 of Omar's original and 2 more` is drawn as "1/3 of the original" and
+   "and 2 more", without the usual "counting the loan". The sentence beside it does say so.
+4. **A new story can be left beside an old key.** If the key can't be saved, the exit code is 1, but the
+   story has already been replaced. Two runs at once to the same two files left a story with the other
+   run's key 86 times in 200. The footers' seeds show it.
+
+### What I tried
+- Printing both pages of a hard riddle to PDF in Chromium, on A4 and on Letter, with four settings of
+  the margins. Each took one sheet. I looked at two keys in gray, and used no real printer.
+- 10,891 stories built from a known answer, with herds up to 72. In the 7,185 that got pages, I read back
+  55,306 bars, and checked their cells' widths and numbers against their captions and the true herds.
+  By algebra, each of those stories has one answer, and "other starting herds would end the same way"
+  was true all 51 times that it was said.
+- 1,000 of those pages in Chromium, for words that run into a bar or a figure. None did.
+- Whole rounds of seeds, ending at the largest, for 138 stories with two or three unknown starts. The
+  57,323 seeds gave each of the slow model's starts once, and the same ones with `tell` lines.
+- The program as it was before `tell` lines (12e154e), on 3,600 of its own riddles and 2,714 stories.
+  Every page and refusal was the same.
+- 36,000 of its own riddles on Letter. None failed, took over 0.05 s, or had its story shrunk. Both
+  pages were made again from the footer's seed for 200 random ones.
+- README.md's story cut short at every byte, the program piped into itself, hard and dangling links, a
+  closed output, odd file names and repeated options. A private key file stays private when it's replaced.
