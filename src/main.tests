@@ -577,3 +577,110 @@ test "a story with wrong final facts, or too few, gets no page" with scenarios {
     }
   })
 }
+
+test "both pages say that a doubling of the borrower's herd counts the loan" with scenarios {
+  with_tool(() => {
+    write_story("""
+      herder Omar 10
+      herder Zoë 20
+      Omar borrows 2
+      Lucy takes 2/3 of Omar's remainder
+      Zoë doubles Omar
+      Omar repays
+
+      """)
+    result =
+      run_command("--story story.txt --level easy --seed 1 --animal goat --text --key /dev/stdout")
+    expect result.exit_code == 0 and result.stdout == """
+      Omar and the Borrowed Goats
+
+      Omar and Zoë are neighbors, and each keeps a herd of goats. Lucy comes to visit, bringing no goats.
+
+      1. To make the next division work, Omar borrows 2 goats from a trader.
+      2. Lucy takes two thirds of Omar's original herd, counting the 2 borrowed goats.
+      3. Zoë gives Omar as many goats as Omar already has, counting the 2 borrowed goats, doubling Omar's herd.
+      4. Omar returns the 2 borrowed goats to the trader.
+
+      At the end:
+      - Omar has 6 goats.
+      - Zoë has 16 goats.
+
+      How many goats did Omar and Zoë each have at the start?
+
+      An "original herd" is that person's herd at the very start. "What remains" is all that's in the herd at that moment.
+
+      Sharing Out the Herd: own story, level easy, seed 1
+      At the start, Omar had 10 goats and Zoë had 20 goats.
+
+      Start from the end: Omar has 6 goats. Zoë has 16 goats.
+
+      Undo event 4: Omar returns the 2 borrowed goats to the trader.
+        Omar had 6 + 2 = 8.
+
+      Undo event 3: Zoë gives Omar as many goats as Omar already has, counting the 2 borrowed goats, doubling Omar's herd.
+        The gift is half of Omar's herd: 8 ÷ 2 = 4.
+        Zoë had 16 + 4 = 20.
+        Omar had 8 − 4 = 4.
+
+      Undo event 2: Lucy takes two thirds of Omar's original herd, counting the 2 borrowed goats.
+        What Omar kept is one third of the herd.
+        Omar had 3 × 4 = 12.
+
+      Undo event 1: To make the next division work, Omar borrows 2 goats from a trader.
+        Omar had 12 − 2 = 10.
+
+      Check by playing the story forward
+        After      Omar  Zoë  Lucy  On loan  All but loans
+        the start    10   20     0        0             30
+        event 1      12   20     0        2             30
+        event 2       4   20     8        2             30
+        event 3       8   16     8        2             30
+        event 4       6   16     8        0             30
+
+      Sharing Out the Herd: own story, level easy, seed 1
+
+      """
+  })
+}
+
+test "a doubling of another herd, or after the loan is repaid, doesn't mention it" with scenarios {
+  with_tool(() => {
+    write_story("""
+      herder Ann 23
+      herder Ben 7
+      Ann borrows 1
+      Lucy takes 1/4 of Ann's original
+      Ann doubles Ben
+      Ben doubles Ann
+      Ann repays
+      Ann doubles Ben
+      tell Ann
+      tell Ben
+
+      """)
+    result = run_command("--story story.txt --level medium --seed 1 --animal sheep --text")
+    expect result.exit_code == 0 and result.stdout == """
+      Ann and the Borrowed Sheep
+
+      Ann and Ben are neighbors, and each keeps a herd of sheep. Lucy comes to visit, bringing no sheep.
+
+      1. To make the next division work, Ann borrows 1 sheep from a trader.
+      2. Lucy takes one quarter of Ann's original herd, counting the borrowed sheep.
+      3. Ann gives Ben as many sheep as Ben already has, doubling Ben's herd.
+      4. Ben gives Ann as many sheep as Ann already has, counting the borrowed sheep, doubling Ann's herd.
+      5. Ann returns the borrowed sheep to the trader.
+      6. Ann gives Ben as many sheep as Ben already has, doubling Ben's herd.
+
+      At the end:
+      - Ann has 18 sheep.
+      - Ben has 6 sheep.
+
+      How many sheep did Ann and Ben each have at the start?
+
+      An "original herd" is that person's herd at the very start. "What remains" is all that's in the herd at that moment.
+
+      Sharing Out the Herd: own story, level medium, seed 1
+
+      """
+  })
+}
