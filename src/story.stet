@@ -52,6 +52,15 @@ pub spec fn moves(transfer: Transfer, start: Herds, before: Stage, moved: Int) -
   }
 }
 
+// How many borrowed animals are in the herd that a share is of, or that a doubling matches.
+pub spec fn loan_counted(transfer: Transfer, before: Stage) -> Int {
+  match transfer.portion {
+    :gift(_) => 0
+    :double => before.owed[transfer.to]
+    :share(_) => before.owed[transfer.from]
+  }
+}
+
 // Whether the borrower's herd and debt both change by `change`, and nothing else does.
 pub spec fn lends(before: Stage, borrower: Hand, change: Int, after: Stage) -> Bool {
   every hand in 0..max_hands {

@@ -2,7 +2,7 @@
 import ./backward { Puzzle }
 import ./cast { Cast }
 import ./facts { Fact, Herders }
-import ./story { Basis, Event, Fraction, Transfer }
+import ./story { Basis, Event, Fraction, Herds, Stage, Transfer }
 
 // A puzzle as a pupil reads it.
 pub data Telling {
@@ -87,6 +87,14 @@ pub fn event_sentence(event: Event, cast: Cast) -> Text {
       result.starts_with("{to} takes {fraction} of {from}'s original herd")
     } else {
       result.starts_with("{to} takes {fraction} of what remains in {from}'s herd")
+    }
+  }
+
+  // Wherever borrowed animals count toward what's moved, the pupil is told so, and how many.
+  claim every start: Herds, before: Stage, after: Stage {
+    if event is :transfer(transfer) and story.follows(start, before, event, after) {
+      loan = story.loan_counted(transfer, before)
+      loan <= 0 or result.contains(", counting {the_borrowed(loan, cast)}")
     }
   }
 

@@ -22,10 +22,11 @@ PARTS = {"half": 2, "third": 3, "quarter": 4, "fifth": 5, "sixth": 6, "seventh":
 HINT = "Start at the end, and work backward."
 NAME = r"[A-ZÀ-Þ]\w+"
 AMOUNT = r"\(?(?:\d+ (?:box|boxes|units?)(?: \+ \d+)?|\d+)\)?"
+LOAN = r"(?P<loan>, counting (?P<borrowed>the (?P<count>\d+ )?borrowed \w+))?"
+DOUBLING = rf"(?P<giver>\w+) gives (?P<to>\w+) as many \w+ as (?P=to) already has{LOAN}, doubling (?P=to)'s herd\."
 SHARE = (r"(?P<to>\w+) takes (?P<top>\w+) (?P<part>\w+?)s? of "
          r"((?P<original>\w+)'s original herd|what remains in (?P<remaining>\w+)'s herd)"
-         r"(?P<loan>, counting (?P<borrowed>the (?P<count>\d+ )?borrowed \w+))?"
-         r"(, and then (?P<extra>\d+) more from (?P<source>\w+))?\.")
+         rf"{LOAN}(, and then (?P<extra>\d+) more from (?P<source>\w+))?\.")
 
 # A story as it was printed, and the stages that its only solution goes through.
 Story = namedtuple("Story", "animals herders events facts stages")
@@ -71,15 +72,21 @@ def play(events, start, one):
     return stages
 
 
+def loan_told(sentence):
+    """How many borrowed animals a share or a doubling says that it counts."""
+    return int(sentence["count"] or 1) if sentence["loan"] else 0
+
+
 def transfer(event, start, herds, owed, one):
     if m := re.fullmatch(r"(\w+) gives (\w+) (\d+) \w+\.", event):
         return m[1], m[2], one * int(m[3])
-    if m := re.fullmatch(r"(\w+) gives (\w+) as many \w+ as \2 already has, doubling \2's herd\.", event):
-        return m[1], m[2], herds[m[2]]
+    if m := re.fullmatch(DOUBLING, event):
+        assert loan_told(m) == owed.get(m["to"], 0), f"the loan is unclear: {event}"
+        return m["giver"], m["to"], herds[m["to"]]
     m = re.fullmatch(SHARE, event)
     assert m, f"can't read: {event}"
     giver = m["original"] or m["remaining"]
-    counted = int(m["count"] or 1) if m["loan"] else 0
+    counted = loan_told(m)
     assert counted == owed.get(giver, 0) and m["source"] in (None, giver)
     whole = start[giver] + one * counted if m["original"] else herds[giver]
     share = whole * Fraction(NUMBERS[m["top"]], PARTS[m["part"]])
