@@ -23,13 +23,14 @@
 11. A teacher's story is refused for its numbers only if no start fits.
 12. Each fact that a teacher lists is told, in order, and is true.
 13. `tell` lines never change which start a seed gives.
+14. Wherever a share or a doubling counts borrowed animals, its sentence says so.
 
 Rules 1 to 9 hold for a teacher's story too.
 
 ## Other rules
 - A riddle asks for the starting herd of each of its one to three herders.
-- A borrowed animal counts in a share while the loan lasts, even in a share of the original herd, and
-  the sentence says so each time.
+- While a loan lasts, a borrowed animal counts in a share of the borrower's herd, even of the original
+  herd, and in a doubling of that herd.
 - "What remains" is all that's in the herd at that moment, including animals that it has received.
   A share of a herd that nothing has touched yet is called a share of the original herd.
 - Visitors arrive with no animals, and never give or borrow any. A total at the end counts only the

@@ -121,6 +121,7 @@ Of the story's sentences (src/wording.stet):
 - There's one for each event, in order, and one for each final fact.
 - A share's sentence names the taker and the giver, and says right after the fraction whether it's
   of the original herd or of what remains.
+- If a share or a doubling counts borrowed animals, its sentence says so.
 
 Of the key (src/key.stet):
 - It undoes every event once, from the last to the first, and each step quotes its own event.

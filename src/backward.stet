@@ -92,7 +92,7 @@ fn moved_by(
   if transfer.from >= herders { return none }
   match transfer.portion {
     :gift(count) => Amount { animals: count }
-    :double => if transfer.to < herders { after[transfer.to].scaled(1, 2) } else { none }
+    :double(_) => if transfer.to < herders { after[transfer.to].scaled(1, 2) } else { none }
     :share(share) if scale.measures(transfer, herders) => {
       Fraction { numerator, denominator } = share.fraction
       taken = try Amount { boxes: scale.boxes }.scaled(numerator, denominator)

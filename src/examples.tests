@@ -26,7 +26,10 @@ pub fn gift(from: Hand, to: Hand, count: Count) -> Event {
   :transfer(Transfer { from, to, portion: :gift(count) })
 }
 
-pub fn double(from: Hand, to: Hand) -> Event { :transfer(Transfer { from, to, portion: :double }) }
+pub fn double(from: Hand, to: Hand, borrowed: Size = 0) -> Event {
+  :transfer(Transfer { from, to, portion: :double(borrowed) })
+}
+
 pub fn borrow(borrower: Hand, count: Count) -> Event { :borrow(Loan { borrower, count }) }
 pub fn repay(borrower: Hand, count: Count) -> Event { :repay(Loan { borrower, count }) }
 

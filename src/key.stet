@@ -194,7 +194,7 @@ fn Step.undo_transfer(edit self, transfer: Transfer, riddle: Riddle, cast: Cast,
 
   match transfer.portion {
     :gift(_) => @put_back(giver)
-    :double => {
+    :double(_) => {
       @lines.push(
         "The gift is half of {receiver.name}'s herd: {term(receiver.after)} ÷ 2 = {moved}."
       )

@@ -66,7 +66,7 @@ pub fn chain(outline: Outline, level: Level, edit rng: Rng) -> List<Event> {
 fn Draft.add(edit self, scene: Scene, edit rng: Rng) {
   match scene {
     :gift => @give(@receiver(edit rng), :gift(rng.between(2, 9)))
-    :double => @give(@neighbor(edit rng), :double)
+    :double => @give(@neighbor(edit rng), :double(0))
     :share => {
       extra = rng.between(0, @level.largest_extra)
       @give(@receiver(edit rng), @share(@fraction(edit rng), extra: extra))

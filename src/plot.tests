@@ -18,7 +18,7 @@ test "only herders give, and only a herder's herd is doubled" (level: Level, see
   for event in events {
     :transfer(transfer) = event else continue
     expect transfer.from < outline.herders
-    expect transfer.portion != :double or transfer.to < outline.herders
+    expect transfer.portion is not :double(_) or transfer.to < outline.herders
   }
 }
 

@@ -173,7 +173,10 @@ fn Reader.event(edit self, words: [Str]) -> Event {
       from = @herder(giver)
       transfer(from, @person(receiver), :gift(count(digits, "a gift", largest_gift)))
     }
-    [giver, "doubles", receiver] => transfer(@herder(giver), @herder(receiver), :double)
+    [giver, "doubles", receiver] => {
+      (from, to) = (@herder(giver), @herder(receiver))
+      transfer(from, to, :double(@borrowed_by(to)))
+    }
     [taker, "takes", part, "of", owner, whole] => @share(taker, part, owner, whole, 0)
     [taker, "takes", part, "of", owner, whole, "and", digits, "more"] => {
       @share(taker, part, owner, whole, count(digits, "an extra", largest_gift))
@@ -202,7 +205,7 @@ fn Reader.share(edit self, taker: Str, part: Str, owner: Str, whole: Str, extra:
     else => fail mistake("a share is of {owner} original or of {owner} remainder")
   }
 
-  borrowed = if @loan_of(from) is some(loan) { loan.count } else { 0 }
+  borrowed = @borrowed_by(from)
   transfer(from, to, :share(Share { fraction: fraction(part), basis, extra, borrowed }))
 }
 
@@ -210,6 +213,8 @@ fn Reader.loan_of(self, herder: Hand) -> Loan? {
   debt = try @debt
   if debt.loan.borrower == herder { debt.loan } else { none }
 }
+
+fn Reader.borrowed_by(self, herder: Hand) -> Size { @loan_of(herder)?.count else 0 }
 
 fn Reader.find_herder(self, name: Str) -> Hand? {
   try @names[..@herders.size].find_where(known => known == name)

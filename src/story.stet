@@ -16,8 +16,9 @@ pub type Basis = original | remaining
 // at that moment, and they count as part of the herd, on either basis.
 pub data Share { fraction: Fraction, basis: Basis, extra: Size = 0, borrowed: Size = 0 }
 
-// How many animals change hands. To double is to give as many as the receiver already has.
-pub type Portion = gift(Count) | double | share(Share)
+// How many animals change hands. To double is to give as many as the receiver already has, counting
+// the `borrowed` animals that the receiver has on loan.
+pub type Portion = gift(Count) | double(borrowed: Size) | share(Share)
 
 pub data Transfer { from: Hand, to: Hand, portion: Portion } where from != to
 pub data Loan { borrower: Hand, count: Count }
@@ -39,7 +40,7 @@ pub data Stage { herds: Herds, owed: Herds = [0; max_hands] }
 pub spec fn moves(transfer: Transfer, start: Herds, before: Stage, moved: Int) -> Bool {
   match transfer.portion {
     :gift(count) => moved == count
-    :double => moved == before.herds[transfer.to]
+    :double(borrowed) => borrowed == before.owed[transfer.to] and moved == before.herds[transfer.to]
     :share(share) => {
       whole = match share.basis {
         :original => start[transfer.from] + share.borrowed
@@ -56,7 +57,7 @@ pub spec fn moves(transfer: Transfer, start: Herds, before: Stage, moved: Int) -
 pub spec fn loan_counted(transfer: Transfer, before: Stage) -> Int {
   match transfer.portion {
     :gift(_) => 0
-    :double => before.owed[transfer.to]
+    :double(_) => before.owed[transfer.to]
     :share(_) => before.owed[transfer.from]
   }
 }
@@ -101,7 +102,7 @@ fn Transfer.count(self, start: Herds, before: Stage) -> Int? {
 
   match @portion {
     :gift(count) => count
-    :double => before.herds[@to]
+    :double(borrowed) => if borrowed == before.owed[@to] { before.herds[@to] } else { none }
     :share(share) => {
       if share.borrowed != before.owed[@from] { return none }
       whole = match share.basis {

@@ -41,3 +41,10 @@ test "a share has to say how many borrowed animals it counts" {
   events = [borrow(0, 1), share(0, 1, (1, 2), :remaining), repay(0, 1)]
   expect play(events, [5, 0, 0, 0, 0, 0]) is none
 }
+
+test "so does a doubling, which counts the receiver's loan and not the giver's" {
+  (borrower, borrowed) = (each(0, 1), each(0, 1, 2))
+  events = [borrow(borrower, 2), double(0, 1, borrowed), repay(borrower, 2)]
+  is_right = borrowed == if borrower == 1 { 2 } else { 0 }
+  expect (play(events, [20, 5, 0, 0, 0, 0]) is not none) == is_right
+}

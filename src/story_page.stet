@@ -80,7 +80,7 @@ fn draw_sketch(edit sheet: Page, event: Event, cast: Cast) {
 fn captions(portion: Portion, cast: Cast) -> (Text, Text) {
   match portion {
     :gift(count) => (cast.count(count), "a gift")
-    :double => ("as many again", "doubles the herd")
+    :double(_) => ("as many again", "doubles the herd")
     :share(share) => {
       whole = match share.basis {
         :original => "the original"

@@ -113,15 +113,20 @@ fn transfer_sentence(transfer: Transfer, cast: Cast) -> Text {
   (from, to) = (cast.name(transfer.from), cast.name(transfer.to))
   match transfer.portion {
     :gift(count) => "{from} gives {to} {cast.count(count)}."
-    :double => {
-      "{from} gives {to} as many {cast.animal.plural} as {to} already has, doubling {to}'s herd."
+    :double(borrowed) => {
+      (animals, loan) = (cast.animal.plural, counting(borrowed, cast))
+      "{from} gives {to} as many {animals} as {to} already has{loan}, doubling {to}'s herd."
     }
     :share(share) => {
-      loan = if share.borrowed > 0 { ", counting {the_borrowed(share.borrowed, cast)}" } else { "" }
+      loan = counting(share.borrowed, cast)
       extra = if share.extra > 0 { ", and then {share.extra} more from {from}" } else { "" }
       "{to} takes {fraction_words(share.fraction)} of {whole(share.basis, from)}{loan}{extra}."
     }
   }
+}
+
+fn counting(borrowed: Size, cast: Cast) -> Text {
+  if borrowed > 0 { ", counting {the_borrowed(borrowed, cast)}" } else { "" }
 }
 
 fn whole(basis: Basis, herder: Str) -> Text {

@@ -26,7 +26,7 @@ proof fn moved_is_true(
 
   whole = start[owner] + scale.borrowed
   match transfer.portion {
-    :gift(_) | :double => {}
+    :gift(_) | :double(_) => {}
     :share(share) => {
       Fraction { numerator, denominator } = share.fraction
       extra = Amount { animals: share.extra }
