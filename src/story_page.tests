@@ -213,3 +213,16 @@ test "a story is shrunk only on a paper that's too short for it" {
   expect wording.glossary.ends_with(glossary.text)
   expect footer.number("y") - glossary.number("y") <= 30
 }
+
+test "a sketch says that it counts the loan, beside any extra" {
+  (event, words) = each(
+    (
+      share(0, 2, (1, 3), :original, 2, borrowed: 1),
+      "1/3 of the original|counting the loan|and 2 more",
+    ),
+    (share(0, 2, (1, 9), :original, borrowed: 1), "1/9 of the original|counting the loan"),
+    (double(1, 0, borrowed: 2), "as many again|counting the loan|doubles the herd"),
+  )
+  svg = draw(Puzzle { herders: 2, events: [event], facts: [:has(0, 1)] }, people(), "footer", :a4)
+  expect read_rows(svg)[0].captions.join("|") == words
+}
