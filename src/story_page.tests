@@ -226,3 +226,35 @@ test "a sketch says that it counts the loan, beside any extra" {
   svg = draw(Puzzle { herders: 2, events: [event], facts: [:has(0, 1)] }, people(), "footer", :a4)
   expect read_rows(svg)[0].captions.join("|") == words
 }
+
+// The widest share, or else a doubling.
+fn any_transfer(basis: story.Basis?, extra: Size, borrowed: Size) -> Event {
+  if basis is some(of) {
+    share(0, 2, (11, 12), of, extra, borrowed)
+  } else {
+    double(1, 0, borrowed)
+  }
+}
+
+test "every sketch has just the loan and the extra that its sentence has, in the room for them" {
+  extra = each(0, 1, 72)
+  event = any_transfer(each(none, some(:original), some(:remaining)), extra, each(0, 1, 2))
+  named = each(people(), examples.widest_people())
+  svg = draw(Puzzle { herders: 2, events: [event], facts: [:has(0, 1)] }, named, "footer", :a4)
+  expect drawing.misplaced_text(svg) == []
+
+  sentence = wording.event_sentence(event, named)
+  captions = read_rows(svg)[0].captions
+  expect captions.has("counting the loan") == sentence.contains("borrowed")
+  expect captions.has("and {extra} more") == sentence.contains(" more from ")
+
+  // The words below the arrow are between the figures, and above where the next row would begin.
+  shapes = drawing.shapes_of(svg)
+  arrow = shapes.first_where(shape => shape.get("d").contains("H") and shape.get("fill") == "none")
+    else panic("there's an arrow")
+  [tail, y, head, ..] = arrow.numbers("d") else panic("an arrow has ends")
+  for line in shapes.filter(shape => shape.is_text(11)).map(shape => shape.bounds()) {
+    expect tail <= line.x and line.x + line.width <= head
+    expect y + 4 < line.y and line.y + line.height < y + 30
+  }
+}
