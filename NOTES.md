@@ -23,7 +23,7 @@
 11. A teacher's story is refused for its numbers only if no start fits.
 12. Each fact that a teacher lists is told, in order, and is true.
 13. `tell` lines never change which start a seed gives.
-14. Wherever a share or a doubling counts borrowed animals, its sentence says so.
+14. Wherever a share or a doubling counts borrowed animals, its sentence and its sketch say so.
 
 Rules 1 to 9 hold for a teacher's story too.
 

@@ -49,7 +49,7 @@ fn draw_sentence(edit sheet: Page, number: Int, sentence: Str) {
 fn draw_sketch(edit sheet: Page, event: Event, cast: Cast) {
   (from, to) = (page.right - sketch_width + 14, page.right - 14)
   feet = sheet.y + 47
-  (above, below) = match event {
+  (above, below): (Text, List<Text>) = match event {
     :transfer(transfer) => {
       pictures.person(edit sheet, from, feet, transfer.from, cast)
       pictures.person(edit sheet, to, feet, transfer.to, cast)
@@ -58,12 +58,12 @@ fn draw_sketch(edit sheet: Page, event: Event, cast: Cast) {
     :borrow(loan) => {
       pictures.trader(edit sheet, from, feet)
       pictures.person(edit sheet, to, feet, loan.borrower, cast)
-      (cast.count(loan.count), "borrowed")
+      (cast.count(loan.count), ["borrowed"])
     }
     :repay(loan) => {
       pictures.person(edit sheet, from, feet, loan.borrower, cast)
       pictures.trader(edit sheet, to, feet)
-      (cast.count(loan.count), "returned")
+      (cast.count(loan.count), ["returned"])
     }
   }
 
@@ -73,22 +73,34 @@ fn draw_sketch(edit sheet: Page, event: Event, cast: Cast) {
 
     """)
   sheet.write(x, y - 7, above, Font { size: 13, is_bold: true, anchor: :middle })
-  sheet.write(x, y + 16, below, Font { size: 11, anchor: :middle })
+  first = y + if below.size == 1 { 16 } else { 14 }
+  for at, line in below {
+    sheet.write(x, first + at * 11, line, Font { size: 11, anchor: :middle })
+  }
 }
 
-// The words above and below the arrow.
-fn captions(portion: Portion, cast: Cast) -> (Text, Text) {
+const counting_the_loan: Str = "counting the loan"
+
+// The words above the arrow, and the lines below it, where there's room for two.
+fn captions(portion: Portion, cast: Cast) -> (Text, List<Text>) {
   match portion {
-    :gift(count) => (cast.count(count), "a gift")
-    :double(_) => ("as many again", "doubles the herd")
+    :gift(count) => (cast.count(count), ["a gift"])
+    :double(0) => ("as many again", ["doubles the herd"])
+    :double(_) => ("as many again", ["doubles the herd", counting_the_loan])
     :share(share) => {
       whole = match share.basis {
         :original => "the original"
         :remaining => "what remains"
       }
 
-      loan = if share.borrowed > 0 { "counting the loan" } else { "" }
-      below: Text = if share.extra > 0 { "and {share.extra} more" } else { loan }
+      extra: Text = "and {share.extra} more"
+      below: List<Text> = match (share.borrowed, share.extra) {
+        (0, 0) => [""]
+        (0, _) => [extra]
+        (_, 0) => [counting_the_loan]
+        else => [counting_the_loan, extra]
+      }
+
       ("{share.fraction.numerator}/{share.fraction.denominator} of {whole}", below)
     }
   }

@@ -221,7 +221,7 @@ test "a sketch says that it counts the loan, beside any extra" {
       "1/3 of the original|counting the loan|and 2 more",
     ),
     (share(0, 2, (1, 9), :original, borrowed: 1), "1/9 of the original|counting the loan"),
-    (double(1, 0, borrowed: 2), "as many again|counting the loan|doubles the herd"),
+    (double(1, 0, borrowed: 2), "as many again|doubles the herd|counting the loan"),
   )
   svg = draw(Puzzle { herders: 2, events: [event], facts: [:has(0, 1)] }, people(), "footer", :a4)
   expect read_rows(svg)[0].captions.join("|") == words
