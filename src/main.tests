@@ -335,6 +335,11 @@ test "a story that's refused prints and saves no page" with scenarios {
         "medium",
         "line 3: this loan is never repaid",
       ),
+      (
+        "herder Omar 30\nAli takes 1/3 of Omar's original\nBilal takes 1/10 of Omar's original\n",
+        "medium",
+        "the story can't be worked backward: with a herd of 30 for Omar, the key would need 30 equal",
+      ),
       ("herder Zoë 5\nZoë gives zoë 1", "easy", "line 2: zoë isn't a name"),
       ("herder omar\n\n", "easy", "the story file has no events"),
     )
@@ -680,6 +685,141 @@ test "a doubling of another herd, or after the loan is repaid, doesn't mention i
       An "original herd" is that person's herd at the very start. "What remains" is all that's in the herd at that moment.
 
       Sharing Out the Herd: own story, level medium, seed 1
+
+      """
+  })
+}
+
+test "the 41 camels are worked out with 21 boxes" with scenarios {
+  with_tool(() => {
+    write_story("""
+      herder Omar 41
+      Omar borrows 1
+      Ali takes 1/2 of Omar's original
+      Bilal takes 1/3 of Omar's original
+      Karim takes 1/7 of Omar's original
+      Omar repays
+
+      """)
+    result = run_command(
+      "--story story.txt --level medium --seed 1 --animal camel --text --key /dev/stdout"
+    )
+    expect result.exit_code == 0 and result.stdout == """
+      Omar and the Borrowed Camel
+
+      Omar keeps a herd of camels. Ali, Bilal and Karim come to visit, bringing no camels.
+
+      1. To make the next division work, Omar borrows 1 camel from a trader.
+      2. Ali takes one half of Omar's original herd, counting the borrowed camel.
+      3. Bilal takes one third of Omar's original herd, counting the borrowed camel.
+      4. Karim takes one seventh of Omar's original herd, counting the borrowed camel.
+      5. Omar returns the borrowed camel to the trader.
+
+      At the end:
+      - Omar has no camels left.
+
+      How many camels were in Omar's original herd?
+
+      An "original herd" is that person's herd at the very start. "What remains" is all that's in the herd at that moment.
+
+      Sharing Out the Herd: own story, level medium, seed 1
+      At the start, Omar had 41 camels.
+
+      Start from the end: Omar has no camels left.
+
+      Undo event 5: Omar returns the borrowed camel to the trader.
+        Omar had 0 + 1 = 1.
+
+      Undo event 4: Karim takes one seventh of Omar's original herd, counting the borrowed camel.
+        Draw Omar's original herd, counting the borrowed camel, as 21 equal boxes.
+        Karim took one seventh, which is 3 boxes.
+        Omar had 3 boxes + 1.
+
+      Undo event 3: Bilal takes one third of Omar's original herd, counting the borrowed camel.
+        Draw Omar's original herd, counting the borrowed camel, as 21 equal boxes.
+        Bilal took one third, which is 7 boxes.
+        Omar had (3 boxes + 1) + 7 boxes = 10 boxes + 1.
+
+      Undo event 2: Ali takes one half of Omar's original herd, counting the borrowed camel.
+        What Omar kept is one half of the herd.
+        Omar had 2 × (10 boxes + 1) = 20 boxes + 2.
+
+      Undo event 1: To make the next division work, Omar borrows 1 camel from a trader.
+        Omar had (20 boxes + 2) − 1 = 20 boxes + 1.
+
+      Measure a box
+        Omar's original herd is 20 boxes + 1.
+        With the borrowed camel, it's 20 boxes + 2.
+        We drew that as 21 boxes, so the other 1 box must hold 2.
+        Omar began with 20 × 2 + 1 = 41.
+
+      Check by playing the story forward
+        After      Omar  Ali  Bilal  Karim  On loan  All but loans
+        the start    41    0      0      0        0             41
+        event 1      42    0      0      0        1             41
+        event 2      21   21      0      0        1             41
+        event 3       7   21     14      0        1             41
+        event 4       1   21     14      6        1             41
+        event 5       0   21     14      6        0             41
+
+      Sharing Out the Herd: own story, level medium, seed 1
+
+      """
+  })
+}
+
+test "two thirds and then a tenth of 30 are worked out with 10 boxes" with scenarios {
+  with_tool(() => {
+    write_story("""
+      herder Omar
+      Ali takes 2/3 of Omar's original
+      Bilal takes 1/10 of Omar's original
+
+      """)
+    result =
+      run_command("--story story.txt --level easy --seed 1 --animal goat --text --key /dev/stdout")
+    expect result.exit_code == 0 and result.stdout == """
+      Omar's Goats
+
+      Omar keeps a herd of goats. Ali and Bilal come to visit, bringing no goats.
+
+      1. Ali takes two thirds of Omar's original herd.
+      2. Bilal takes one tenth of Omar's original herd.
+
+      At the end:
+      - Omar has 7 goats.
+
+      How many goats were in Omar's original herd?
+
+      An "original herd" is that person's herd at the very start. "What remains" is all that's in the herd at that moment.
+
+      Sharing Out the Herd: own story, level easy, seed 1
+      At the start, Omar had 30 goats.
+
+      Start from the end: Omar has 7 goats.
+
+      Undo event 2: Bilal takes one tenth of Omar's original herd.
+        Draw Omar's original herd as 10 equal boxes.
+        Bilal took one tenth, which is 1 box.
+        Omar had 1 box + 7.
+
+      Undo event 1: Ali takes two thirds of Omar's original herd.
+        What Omar kept is one third of the herd.
+        Omar had 3 × (1 box + 7) = 3 boxes + 21.
+
+      Measure a box
+        Omar's original herd is 3 boxes + 21.
+        We drew that as 10 boxes, so the other 7 boxes must hold 21.
+        One box holds 21 ÷ 7 = 3.
+        Omar began with 3 × 3 + 21 = 30.
+
+      Check by playing the story forward
+        After      Omar  Ali  Bilal  In all
+        the start    30    0      0      30
+        event 1      10   20      0      30
+        event 2       7   20      3      30
+
+      Sharing Out the Herd: own story, level easy, seed 1
 
       """
   })
