@@ -100,23 +100,27 @@ def undoes(events, herders, end, boxes, boxed):
     return bars[herders[0]][0] < boxes
 
 
-def can_be_worked_backward(events, start, end):
+def boxes_needed(events, start, end):
+    """How many boxes the key has to draw the first herd as, or None if the start can't be worked backward.
+
+    A share of an untouched herd may be undone either way. It's in boxes only beside later shares, and if they allow it.
+    """
     herders = list(start)
     if undoes(events, herders, end, 1, []):
-        return True
+        return 1
 
     shares = [at for at, event in enumerate(events)
               if is_of_original(events, at) and event.giver == herders[0] and event.taker not in herders]
-    for loan in {loan_at(events, at) for at in shares}:
-        boxed = [at for at in shares if loan_at(events, at) == loan]
-        whole = start[herders[0]] + loan
-        if any(whole % boxes == 0 and undoes(events, herders, end, boxes, boxed) for boxes in range(2, 25)):
-            return True
-    return False
+    later = [at for at in shares if not is_untouched(events, at)]
+    for boxed, boxes in product([shares, later], range(2, 25)):
+        loans = {loan_at(events, at) for at in boxed}
+        if len(loans) == 1 and (start[herders[0]] + loans.pop()) % boxes == 0 and undoes(events, herders, end, boxes, boxed):
+            return boxes
+    return None
 
 
 def expected(given, events, limit):
-    """Returns the starts that fit, or else what the refusal has to say. Each line is followed by a blank one."""
+    """Returns the starts that fit, with their boxes, or else what the refusal has to say. Every other line is blank."""
     playable = []
     for herds in product(*([herd] if herd is not None else range(6, limit + 1) for herd in given.values())):
         start = dict(zip(given, herds))
@@ -127,7 +131,7 @@ def expected(given, events, limit):
         elif None not in given.values():
             return f"herd: line {2 * (wrong[0] if wrong else len(given) + len(stages) - 1) + 1}: "
 
-    fits = {tuple(start.values()) for start, end in playable if can_be_worked_backward(events, start, end)}
+    fits = {tuple(start.values()): boxes for start, end in playable if (boxes := boxes_needed(events, start, end))}
     return fits or ("can't be worked backward: " if playable else "no starting herds fit")
 
 
@@ -170,6 +174,29 @@ def any_story(rng, limit):
     return {herder: None if herder in unknown else herd for herder, herd in start.items()}, events
 
 
+def any_bequest(rng, limit):
+    """Visitors take shares of the first herd, both before and after it changes, which few other stories have."""
+    while True:
+        people = rng.sample(NAMES, 6)
+        herders = people[:rng.randint(1, 2)]
+        loan = [Event("borrows", people[0], count=rng.randint(1, 2))] if rng.random() < 0.4 else []
+        whole = rng.choice([herd for herd in [24, 28, 30, 33, 36, 40, 42, 44, 56, 60, 70, 72] if herd <= limit])
+        start = {herder: rng.randint(6, limit) for herder in herders}
+        start[people[0]] = whole - sum(event.count for event in loan)
+        parts = [fraction for fraction in FRACTIONS if whole % fraction.denominator == 0]
+        events = loan + [Event("original", people[0], heir, rng.choice([0, 0, 0, 1, 2]), rng.choice(parts))
+                         for heir in people[2:rng.randint(4, 5)]]
+        if rng.random() < 0.5:
+            other = rng.choice([Event("gives", people[0], people[1], rng.randint(1, 6)),
+                                Event("remainder", people[0], people[1], 0, Fraction(1, rng.randint(2, 4))),
+                                *(Event("doubles", herder, people[0]) for herder in herders[1:])])
+            events.insert(rng.randint(len(loan) + 1, len(events)), other)
+        if loan:
+            events.insert(rng.choice([2, len(events), len(events)]), loan[0]._replace(kind="repays"))
+        if len(play(events, start, limit)) > len(events):
+            return start | {people[0]: rng.choice([None, start[people[0]]])}, events
+
+
 def heard(sentence):
     """The event that a printed sentence tells. A loan's size is checked by solve_pages.py when it's repaid."""
     if m := re.fullmatch(solve_pages.SHARE, sentence):
@@ -189,10 +216,14 @@ def run(level, seed):
     return subprocess.run([os.environ["PROGRAM"], *options], capture_output=True, encoding="utf-8", timeout=60)
 
 
-def answer(level, seed):
+def answer(level, seed, fits):
+    """Returns the key's start, which has to fit, and to be worked out with the model's boxes."""
     done = run(level, seed)
     assert done.returncode == 0, done.stderr
-    return tuple(map(int, re.findall(r"\d+", re.search("At the start, .*", done.stdout)[0])))
+    start = tuple(map(int, re.findall(r"\d+", re.search("At the start, .*", done.stdout)[0])))
+    drawn = re.search(r"(\d+) equal boxes", done.stdout)
+    assert (int(drawn[1]) if drawn else 1) == fits.get(start), (level, start, drawn, fits)
+    return start
 
 
 def sentence_for(subject, story):
@@ -224,10 +255,10 @@ def check_tells(rng, level, seed, story):
     return "told with a spare fact" if spare else "told"
 
 
-def check(rng):
+def check(rng, make_up):
     """Returns what became of one story."""
     level, seed = rng.choice(list(LIMITS)), rng.randrange(2**31)
-    given, events = any_story(rng, LIMITS[level])
+    given, events = make_up(rng, LIMITS[level])
     lines = [f"herder {herder} {'' if herd is None else herd}" for herder, herd in given.items()]
     Path("own.txt").write_text("\n\n".join(lines + [written(event) for event in events]), "utf-8")
 
@@ -237,9 +268,9 @@ def check(rng):
         assert (done.returncode, done.stdout) == (1, "") and fits in done.stderr, (level, fits, done.stderr)
         return re.sub(r"\d+", "N", fits)
 
-    answers = [answer(level, seed + turn) for turn in range(min(len(fits), 12))]
-    assert len(set(answers)) == len(answers) and set(answers) <= fits, (level, answers, fits)
-    assert answer(level, seed + len(fits)) == answers[0], (level, len(fits))
+    answers = [answer(level, seed + turn, fits) for turn in range(min(len(fits), 12))]
+    assert len(set(answers)) == len(answers), (level, answers, fits)
+    assert answer(level, seed + len(fits), fits) == answers[0], (level, len(fits))
 
     story = solve_pages.check(level, seed, "own.txt")
     start = story.stages[0][0]
@@ -254,11 +285,11 @@ def check(rng):
 
 if __name__ == "__main__":
     outcomes = Counter()
-    for number in range(int(sys.argv[1]) if len(sys.argv) > 1 else 300):
+    for make_up, number in product([any_story, any_bequest], range(int(sys.argv[1]) if len(sys.argv) > 1 else 300)):
         try:
-            outcomes[check(random.Random(number))] += 1
+            outcomes[check(random.Random(number), make_up)] += 1
         except Exception:
-            print(f"story {number}:\n{Path('own.txt').read_text('utf-8')}", file=sys.stderr)
+            print(f"{make_up.__name__} {number}:\n{Path('own.txt').read_text('utf-8')}", file=sys.stderr)
             raise
     assert len(outcomes) == 6, outcomes
     print(dict(outcomes))
