@@ -20,10 +20,11 @@
 9. No sum in the key's working is cut across two lines.
 10. The pages of a teacher's story tell the teacher's people and events, in order, and any start
     that's given is the answer.
-11. A teacher's story is refused for its numbers only if no start fits.
+11. A teacher's story is refused for its numbers only if no start fits README.md's rules.
 12. Each fact that a teacher lists is told, in order, and is true.
 13. `tell` lines never change which start a seed gives.
 14. Wherever a share or a doubling counts borrowed animals, its sentence and its sketch say so.
+15. Without `--story`, a level and a seed always give the same riddle and the same working.
 
 Rules 1 to 9 hold for a teacher's story too.
 
@@ -45,6 +46,8 @@ Rules 1 to 9 hold for a teacher's story too.
   counts borrowed animals. A visitor may have more.
 - In the key, a share of the original herd that can't be undone with plain numbers is drawn as equal
   boxes, at most 24 to the herd, and they're measured last. No box or animal is ever cut.
+- If the program's own riddle has boxes, every visitor's share of that original herd that counts the
+  same loan is drawn in them. Only a teacher's story gets a working like the 41 camels'.
 - A cell that stays has its herder's light tint, one that's put back is dark with a white number, and
   one that's taken off is white with a dashed outline. A box or unit is striped, around its number.
 - In the key's working, an amount such as "1 unit + 27" or "18 equal boxes" stays on one line too.

@@ -91,14 +91,18 @@ take 1/2, 1/3 and 1/6 of an original herd, it ends empty whatever its size, and 
 
 The key can undo gifts, doublings, loans, shares of what remains, and a share of a herd that nothing
 has yet been given to or taken from. A share of an original herd that has since changed is harder. The
-key draws that herd as equal boxes, and these limits apply:
+key draws that herd as equal boxes, and these limits apply to such later shares:
 - It's the herd of the herder who's listed first, and a visitor takes the share.
 - All such shares count a loan of the same size, or none of them does.
-- The herd is at most 24 boxes. Fifths and sevenths together would need 35.
+- The herd is at most 24 boxes. Later shares of a fifth and a seventh would need 35.
 - No box or animal is cut at any step, so the herd has to fill its boxes evenly.
 - A step can't take more boxes, or more loose animals, off a bar than it shows. That can rule out a
   story in which the first herder receives many animals, or gives another herder a share of what
   remains, before such a share.
+
+If a visitor also took a share of that herd while it was untouched, it's drawn in the same boxes where
+the limits allow, so the 17 camels have 18. Otherwise it's undone like a share of what remains, so the
+41 camels have 21. Either way, the key then uses the fewest boxes.
 
 ## What's proved
 Of a riddle's numbers (src/riddle.stet):
@@ -114,8 +118,7 @@ Of a teacher's story, once its file has been read (src/fitting.stet):
 - If the story lists final facts, the riddle has just those, in order. That they're true is checked for
   every riddle, as below.
 - Every start is tried before a story is refused for its numbers. Judging each start is only tested, so
-  it isn't proved that a story is refused only if no start fits. REVIEWS.md has stories that are wrongly
-  refused for needing too many boxes.
+  it isn't proved that a story is refused only if no start fits.
 
 Of the story's sentences (src/wording.stet):
 - There's one for each event, in order, and one for each final fact.
@@ -150,7 +153,8 @@ It's proved that no riddle gets past this check without those holding.
 - The reading of a story file, its names on the pages, the refusals and their reasons, that every
   fraction or doubling moves an animal, and that consecutive seeds give every start.
 - That `tell` lines don't change a seed's start, and that as many facts as herders are always enough.
-- That a seed gives the riddle that it gave before, for twelve seeds of each level.
+- That the key uses the fewest boxes.
+- That a seed gives the riddle and the working that it gave before, for a hundred seeds of each level.
 - The rest of the story's words, such as its fractions, counts and final facts. So it's only tested
   that the riddle a pupil reads is the one that's proved to have one answer.
 - The answer at the top of the key, the key's sentences, and the labels of its bars and table rows.
@@ -172,6 +176,6 @@ from its words by algebra. It then checks the key's answer, quotations, sentence
 that solution, and that `--text` and Letter say the same as the A4 pages. A sentence that it can't
 account for fails, so new wording needs a new pattern there.
 
-own_stories.py makes up 300 story files, and tries every start of each in a slow model of rules 1 to
-4. The program has to give the model's starts or its refusal, and its pages are solved in the same way.
-Each story that fits is then run again with `tell` lines, which may change only its final facts.
+own_stories.py makes up 600 story files, and tries every start of each in a slow model of rules 1 to
+4. The program has to give the model's starts and boxes, or its refusal, and its pages are solved in the
+same way. Each story that fits is then run again with `tell` lines, which may change only its final facts.

@@ -40,11 +40,17 @@ pub spec fn fits(puzzle: Puzzle, stages: [Stage]) -> Bool {
 
 // The owner's original herd, with `borrowed` more, is drawn as this many boxes. A puzzle that
 // needs no boxes has just one.
-pub data Scale { boxes: Count, borrowed: Size }
+pub data Scale { boxes: Count, borrowed: Size, boxed: Boxed }
+
+// Which of the visitors' shares of that herd are undone in boxes. One that's taken while the herd
+// is still untouched can be undone by counting parts instead, which may take fewer boxes.
+pub type Boxed = all_shares | later_shares
 
 // Whether a share is undone in boxes, and not by counting the parts that it left behind.
-pub fn Scale.measures(self, transfer: Transfer, herders: Herders) -> Bool {
-  @boxes > 1 and borrowed_in_original(transfer, herders) == @borrowed
+pub fn Scale.measures(self, transfer: Transfer, herders: Herders, is_untouched: Bool) -> Bool {
+  @boxes > 1
+    and borrowed_in_original(transfer, herders) == @borrowed
+    and (@boxed == :all_shares or not is_untouched)
 }
 
 // If a visitor takes a share of the owner's original herd, returns the loan that it counts.
@@ -93,7 +99,7 @@ fn moved_by(
   match transfer.portion {
     :gift(count) => Amount { animals: count }
     :double(_) => if transfer.to < herders { after[transfer.to].scaled(1, 2) } else { none }
-    :share(share) if scale.measures(transfer, herders) => {
+    :share(share) if scale.measures(transfer, herders, is_untouched) => {
       Fraction { numerator, denominator } = share.fraction
       taken = try Amount { boxes: scale.boxes }.scaled(numerator, denominator)
       taken.plus(Amount { animals: share.extra })
@@ -110,9 +116,10 @@ fn moved_by(
 pub spec fn has_method(puzzle: Puzzle, at: Int, scale: Scale) -> Bool {
   0 <= at < puzzle.events.size
     and if puzzle.events[at] is :transfer(transfer) and transfer.portion is :share(share) {
-      scale.measures(transfer, puzzle.herders)
+      is_untouched = story.leaves_alone(puzzle.events[..at], transfer.from)
+      scale.measures(transfer, puzzle.herders, is_untouched)
         or share.basis == :remaining
-        or story.leaves_alone(puzzle.events[..at], transfer.from)
+        or is_untouched
     }
 }
 
@@ -216,8 +223,8 @@ fn solve_at_scale(puzzle: Puzzle, ending: Ending, scale: Scale) -> Working? {
   working
 }
 
-// Returns the working with the fewest boxes, or none if bars of whole boxes and whole animals
-// don't lead to one answer.
+// Returns the working with the fewest boxes that has all the shares in boxes, or failing that, just
+// the later ones. It's none if bars of whole boxes and whole animals don't lead to one answer.
 pub fn solve(puzzle: Puzzle) -> Working? {
   claim if result is some(working) {
     solves(working, puzzle) and has_methods(puzzle, working.scale)
@@ -225,11 +232,29 @@ pub fn solve(puzzle: Puzzle) -> Working? {
 
   ending = try facts.deduce(puzzle.facts, puzzle.herders)
   borrowed = borrowed_in_boxes(puzzle)
-  for boxes in 1..=max_boxes {
-    if solve_at_scale(puzzle, ending, Scale { boxes, borrowed }) is some(working) { return working }
+  denominators = later_denominators(puzzle)
+  for boxed in Boxed.all {
+    for boxes in 1..=max_boxes {
+      if denominators.any(parts => boxes % parts != 0) { continue }
+      scale = Scale { boxes, borrowed, boxed }
+      if solve_at_scale(puzzle, ending, scale) is some(working) { return working }
+    }
   }
 
   none
+}
+
+// Each share of an original herd that has since changed has to be a whole number of boxes.
+fn later_denominators(puzzle: Puzzle) -> List<Count> {
+  var denominators = List<Count>()
+  for at, event in puzzle.events {
+    :transfer(Transfer { from, portion: :share(share), .. }) = event else continue
+    if share.basis == :original and not story.is_untouched(puzzle.events[..at], from) {
+      denominators.push(share.fraction.denominator)
+    }
+  }
+
+  denominators
 }
 
 // The loan that's drawn with the original herd. It's the last share's, since the first may be of an
@@ -273,8 +298,10 @@ pub fn obstacle(puzzle: Puzzle, stages: [Stage]) -> Obstacle {
   whole = stages[0].herds[owner] + borrowed
   for boxes in 2..=whole {
     if whole % boxes != 0 { continue }
-    original = carried_back(puzzle, stages, Scale { boxes, borrowed }) else continue
-    return if original.boxes == boxes { :many_starts } else { :too_many_boxes(boxes) }
+    for boxed in Boxed.all {
+      original = carried_back(puzzle, stages, Scale { boxes, borrowed, boxed }) else continue
+      return if original.boxes == boxes { :many_starts } else { :too_many_boxes(boxes) }
+    }
   }
 
   :no_whole_bars

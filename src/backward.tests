@@ -45,6 +45,12 @@ test "a puzzle that would split an animal has no working" {
   expect answer(1, [share(0, 1, (1, 3), :remaining)], [:has(0, 7)]) is none
 }
 
+test "a share of an untouched herd is in boxes too, unless that would cut one or take too many" {
+  (first, left, herd, boxes) = each(((1, 2), 8, 20, 10), ((3, 4), 3, 20, 20), ((2, 3), 7, 30, 10))
+  events: List<Event> = [share(0, 1, first, :original), share(0, 2, (1, 10), :original)]
+  expect answer(1, events, [:has(0, left)]) == ([herd], boxes)
+}
+
 test "a herd is drawn as at most 24 boxes" {
   expect answer(1, [gift(0, 1, 3), share(0, 2, (1, 24), :original)], [:has(0, 20)]) == ([24], 24)
   expect answer(1, [gift(0, 1, 3), share(0, 2, (1, 25), :original)], [:has(0, 21)]) is none

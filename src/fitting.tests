@@ -144,6 +144,12 @@ test "a story that can't be worked backward is told why" {
   }
 }
 
+test "a refusal names the fewest boxes that would do" {
+  shares =
+    "Bo takes 1/2 of Al's original|Cy takes 1/5 of Al's original|Di takes 1/7 of Al's original"
+  expect outcome("herder Al 70|{shares}", :hard).contains("would need 35 equal boxes")
+}
+
 test "the listed facts are told in order, and leave the start as it was" (level: Level, seed: u32) {
   story = "herder Al|herder Bo|herder Cy 9|Al doubles Bo|Di takes 1/3 of Al's remainder"
   chosen = make(parsed(story), level, seed)

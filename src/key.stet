@@ -180,6 +180,7 @@ fn Step.undo_transfer(edit self, transfer: Transfer, riddle: Riddle, cast: Cast,
 
   herders = riddle.puzzle.herders
   scale = riddle.working.scale
+  is_untouched = story.is_untouched(riddle.puzzle.events[..at], transfer.from)
   giver = change(riddle, cast, at, transfer.from)
   receiver = change(riddle, cast, at, transfer.to)
   moved = in_boxes(giver.lost())
@@ -200,7 +201,7 @@ fn Step.undo_transfer(edit self, transfer: Transfer, riddle: Riddle, cast: Cast,
       )
       @put_back(giver)
     }
-    :share(share) if scale.measures(transfer, herders) => {
+    :share(share) if scale.measures(transfer, herders, is_untouched) => {
       taken = giver.lost().minus(Amount { animals: share.extra })
       @lines.push("Draw {original_herd(riddle, cast)} as {scale.boxes} equal boxes.")
       @lines.push(

@@ -31,7 +31,10 @@ fn attempt(outline: Outline, level: Level, edit rng: Rng) -> Riddle? {
 
   stages = try search(events, herders, level, edit rng)
   told = choose_facts(stages[events.size].herds, herders, level, edit rng)
-  Riddle.of(Puzzle { herders, events, facts: told }, stages[0].herds)
+  made = try Riddle.of(Puzzle { herders, events, facts: told }, stages[0].herds)
+
+  // Taking the other riddles too would change what some seeds give, and so a printed page's key.
+  if made.working.scale.boxed == :all_shares { made } else { none }
 }
 
 // Tries starting herds, and returns the stages of the pleasant story with the neatest ending.

@@ -104,6 +104,13 @@ for level in easy medium hard; do
 done > stories
 test "$(cksum < stories)" = "3453786238 163372"
 
+# A seed keeps its riddle and its working. On the way, hard seeds 1302 and 1309 pass over a story
+# whose first share can't be drawn as boxes.
+for level in easy medium hard; do
+  for seed in $(seq 1300 1399); do "$PROGRAM" --level $level --seed $seed --text --key /dev/stdout; done
+done | cksum > sum
+test "$(cat sum)" = "986780911 743779"
+
 # The shell sends a page to the story file.
 printf 'herder Al\nAl gives Bo 3\n' > own
 cp own before

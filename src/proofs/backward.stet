@@ -30,7 +30,7 @@ proof fn moved_is_true(
     :share(share) => {
       Fraction { numerator, denominator } = share.fraction
       extra = Amount { animals: share.extra }
-      (known, known_count, parts) = if scale.measures(transfer, herders) {
+      (known, known_count, parts) = if scale.measures(transfer, herders, is_untouched) {
         (Amount { boxes: scale.boxes }, whole, denominator)
       } else {
         (after[from].plus(extra), later.herds[from] + share.extra, denominator - numerator)
