@@ -341,6 +341,12 @@ test "a story that's refused prints and saves no page" with scenarios {
         "the story can't be worked backward: with a herd of 30 for Omar, the key would need 30 equal",
       ),
       ("herder Zoë 5\nZoë gives zoë 1", "easy", "line 2: zoë isn't a name"),
+      (
+        "herder E\u{301}lodie 12\nherder Omar 9\nOmar gives Émile 3\n",
+        "medium",
+        "line 3: Élodie and Émile share an initial",
+      ),
+      ("herder\u{a0}Omar\n\u{a0}\n", "easy", "the story file has no events"),
       ("herder omar\n\n", "easy", "the story file has no events"),
     )
     write_story(text)
@@ -820,6 +826,36 @@ test "two thirds and then a tenth of 30 are worked out with 10 boxes" with scena
         event 2       7   20      3      30
 
       Sharing Out the Herd: own story, level easy, seed 1
+
+      """
+  })
+}
+
+test "separate accents and no-break spaces are read as they look" with scenarios {
+  with_tool(() => {
+    write_story(
+      "herder Zoe\u{308} 12\nherder\u{a0}Fre\u{301}de\u{301}rique 9\n\u{a0}\n"
+        + "Zoë gives Frédérique 3\u{a0}\nE\u{301}lodie takes 1/3\u{a0}of Zoe\u{308}'s remainder\n"
+        + "tell Fre\u{301}de\u{301}rique\ntell Zoe\u{308}\n"
+    )
+    result = run_command("--story story.txt --level medium --seed 1 --animal llama --text")
+    expect result.exit_code == 0 and result.stdout == """
+      The Neighbors' Llamas
+
+      Zoë and Frédérique are neighbors, and each keeps a herd of llamas. Élodie comes to visit, bringing no llamas.
+
+      1. Zoë gives Frédérique 3 llamas.
+      2. Élodie takes one third of what remains in Zoë's herd.
+
+      At the end:
+      - Frédérique has 12 llamas.
+      - Zoë has 6 llamas.
+
+      How many llamas did Zoë and Frédérique each have at the start?
+
+      An "original herd" is that person's herd at the very start. "What remains" is all that's in the herd at that moment.
+
+      Sharing Out the Herd: own story, level medium, seed 1
 
       """
   })
