@@ -1,3 +1,4 @@
+import unicode
 import ./examples { borrow, double, gift, repay, share }
 
 // The file has a line for each part between bars.
@@ -220,4 +221,40 @@ test "any text is read or refused, without a panic" (choices: List<u8>, noise: T
   if has_events(text) {
     expect complaint(text) == "none" or complaint(text).starts_with("line ")
   }
+}
+
+// What's made of a file: its script, or else why there's none.
+fn reading(text: Str) -> (Script?, Text) {
+  if not has_events(text) { return (none, "no events") }
+  (parse(text) catch refusal { return (none, refusal.message) }, "")
+}
+
+// A file that looks the same. Where its turn is true, a space is no-break, or a letter is taken
+// apart.
+fn disguised(text: Str, turns: [Bool; 7]) -> Text {
+  var stored = ""
+  for at, char in text.char_list() {
+    other = if char == ' ' { "\u{a0}" } else { unicode.nfd("{char}") }
+    stored.add(if turns[at % turns.size] { other } else { "{char}" })
+  }
+
+  stored
+}
+
+test "a file is read the same, however its letters and spaces are stored" (turns: [Bool; 7]) {
+  for code in 0xc0..=0xff {
+    letter = Char(u8(code))
+    for name in ["{letter}a", "A{"{letter}".repeat(9)}", "A{"{letter}".repeat(10)}"] {
+      herders = " herder {name} 9 \n \nherder Eve\n"
+      for rest in ["", "Éva takes 1/3 of {name}'s original and 2 more \ntell {name}\ntell total"] {
+        expect reading(disguised(herders + rest, turns)) == reading(herders + rest)
+      }
+    }
+  }
+}
+
+test "an accent that makes no allowed letter is refused, as is any other look-alike" {
+  name =
+    each("Aa\u{304}", "Zoe\u{308}\u{301}", "\u{301}Al", "Ax\u{308}", "\u{212a}im", "Al\u{202f}")
+  expect complaint("herder {name}|Bo repays").contains("isn't a name")
 }
