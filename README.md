@@ -48,7 +48,9 @@ every form:
 - Any other name is a visitor, who only receives gifts and shares. There are six people at most, and
   nobody gives to themselves.
 - A name has 2 to 10 letters, plain or accented (À to ÿ), and begins with a capital. No two share an
-  initial. É and E are different initials.
+  initial. É and E are different initials. A letter and a separate accent that make one of these letters
+  are read and printed as that letter.
+- A no-break space is read as a space.
 - A fraction is between 0 and 1, in lowest terms, with a denominator up to 12. Either kind of share
   may have "and N more". Gifts and extras are 1 to 72.
 - A loan is of 1 or 2, and the next event is a share of the borrower's herd. It's repaid before any

@@ -1,4 +1,5 @@
 // Reads a teacher's story file. It checks the file's rules, and knows nothing of herd sizes.
+import unicode
 import ./cast { initial }
 import ./facts { Herders }
 import ./story { Basis, Count, Event, Fraction, Hand, Loan, Portion, Share, Transfer, max_hands }
@@ -34,7 +35,8 @@ pub fn at_line(line: Int, problem: Str) -> Refusal { Refusal { message: "line {l
 
 // Whether any line is meant as an event, even if it has a mistake.
 pub fn has_events(text: Str) -> Bool {
-  text.lines().any(line => line.words().first() is some(word) and word is not "herder" | "tell")
+  text.lines()
+    .any(line => as_seen(line).words().first() is some(word) and word is not "herder" | "tell")
 }
 
 pub fn parse(text: Str) -> Script {
@@ -42,7 +44,7 @@ pub fn parse(text: Str) -> Script {
 
   var reader = Reader {}
   for at, line in text.lines() {
-    reader.read(line.words().list(), at + 1) catch Mistake(mistake) {
+    reader.read(as_seen(line).words().list(), at + 1) catch Mistake(mistake) {
       fail at_line(at + 1, mistake.problem)
     }
   }
@@ -66,6 +68,27 @@ pub fn parse(text: Str) -> Script {
     lines: reader.lines,
     tells: reader.tells,
   }
+}
+
+// A line as the teacher sees it. A no-break space is a space, and a letter with a separate accent
+// is one letter, if that's one that a name may have.
+fn as_seen(line: Str) -> Text {
+  var seen = List<Char>()
+  for char in line.chars {
+    if seen.last() is some(last) and accented(last, char) is some(letter) {
+      seen[seen.size - 1] = letter
+    } else {
+      seen.push(if char == '\u{a0}' { ' ' } else { char })
+    }
+  }
+
+  Text.from_chars(seen)
+}
+
+fn accented(letter: Char, accent: Char) -> Char? {
+  if unicode.category(accent) != :nonspacing_mark { return none }
+  [joined] = unicode.nfc("{letter}{accent}").char_list() else return none
+  if is_capital(joined) or is_small(joined) { joined } else { none }
 }
 
 // What's wrong with the line that's being read.
