@@ -151,3 +151,11 @@ test "an empty herd that's called 1 unit has no bar" {
   expect examples.words_of(svg)
     .contains("Amira at the end: 1 unit (no bar, since the herd is empty) Bashir at the end: 7 7")
 }
+
+test "twelve cells of 1 beside a herd of 67 have one label" {
+  own = script.parse("herder Omar 12\nherder Zoë 60\nZoë takes 7/12 of Omar's original")
+  named = people().with_names(own.names)
+  svg = draw(key.explain(fitting.make(own, :hard, 1), named), "title", "footer", each(Paper.all))
+  expect drawing.misplaced_text(svg) == []
+  expect examples.words_of(svg).contains("Omar before: 12 12 parts of 1 Zoë before: 60")
+}
