@@ -58,6 +58,18 @@ fn fate_in_legend(outline: Shape, hand: Int) -> Fate {
   }
 }
 
+// What a label such as "12 parts of 1" or "3 parts of (2 boxes + 1)" says is in each cell.
+fn marks_in(label: Str) -> List<Text> {
+  numbers = label.replace("(", "").replace(")", "").words().filter_map(word => word.to_int())
+  part: List<Text> = match numbers[1..] {
+    [animals] => ["{animals}"]
+    [boxes, animals] => List.filled_by(boxes, _ => copy "?") + ["{animals}"]
+    else => panic("the label says what a part is")
+  }
+
+  List.filled(numbers[0], part).flat_map(marks => marks)
+}
+
 fn read_bar(shapes: [Shape], hand: Int) -> SeenBar {
   if shapes[0].get("fill") != pictures.color(hand) { panic("a caption has its herder's color") }
 
@@ -73,11 +85,31 @@ fn read_bar(shapes: [Shape], hand: Int) -> SeenBar {
 
     // A cell's number is in it or just below it.
     for shape in shapes[1..] {
-      if shape.tag != "text" or not (left < shape.number("x") < right) { continue }
+      if shape.tag != "text" or shape.text.contains("parts of") { continue }
+      if not (left < shape.number("x") < right) { continue }
       if place[1] < shape.number("y") <= place[1] + place[3] + 12 { cell.number.add(shape.text) }
     }
 
     seen.push(cell)
+  }
+
+  // Or else it's in the label that's right below a bracket.
+  for at, bracket in shapes {
+    [from, _, _, y, to, ..] = bracket.numbers("points") else continue
+    label = shapes[at + 1].bounds()
+    is_by_it = y < label.y < y + 5 and label.x < (from + to) / 2 < label.x + label.width
+    if not is_by_it or label.x < left_edge or label.x + label.width > left_edge + width {
+      panic("a label is by its bracket, and in the diagram")
+    }
+
+    var marks = marks_in(shapes[at + 1].text).reversed()
+    for edit cell in seen {
+      if from <= cell.left and cell.right <= to {
+        cell.number.add(marks.pop() else panic("the label has enough parts"))
+      }
+    }
+
+    if not marks.is_empty() { panic("the label has too many parts") }
   }
 
   dividers = shapes.filter(shape => shape.tag == "path").map(line => line.numbers("d")[0])
@@ -148,38 +180,74 @@ fn is_to_scale(drawn: Int, animals: Int, across: Int) -> Bool {
   (drawn * across - animals * 330).abs() < across
 }
 
-test "every bar of a key is drawn as its pieces say" (level: Level, seed: u32) {
-  for step in key.explain(maker.make(level, seed), people()).steps {
-    seen = read_bars(step)
-    expect seen.size == step.bars.size
+fn expect_true_bars(step: Step) {
+  seen = read_bars(step)
+  expect seen.size == step.bars.size
 
-    lengths = step.bars.map(bar => bar.pieces.sum(piece => piece.amount.value(step.box_size)))
-    across = max(lengths.max() else 0, 15)
-    for at, bar in step.bars {
-      var next = 0, edge = left_edge, piece_ends = List<Int>()
-      for piece in bar.pieces {
-        var holdings = List.filled(piece.amount.boxes, step.box_size)
-        if piece.amount.animals > 0 { holdings.push(piece.amount.animals) }
-        for index, holds in holdings {
-          cell = seen[at].cells[next]
-          expect cell.left == edge and is_to_scale(cell.right - cell.left, holds, across)
-          expect cell.fate == piece.fate and cell.is_striped == (index < piece.amount.boxes)
+  lengths = step.bars.map(bar => bar.pieces.sum(piece => piece.amount.value(step.box_size)))
+  across = max(lengths.max() else 0, 15)
+  for at, bar in step.bars {
+    var next = 0, edge = left_edge, piece_ends = List<Int>()
+    for piece in bar.pieces {
+      var holdings = List.filled(piece.amount.boxes, step.box_size)
+      if piece.amount.animals > 0 { holdings.push(piece.amount.animals) }
+      for index, holds in holdings {
+        cell = seen[at].cells[next]
+        expect cell.left == edge and is_to_scale(cell.right - cell.left, holds, across)
+        expect cell.fate == piece.fate and cell.is_striped == (index < piece.amount.boxes)
 
-          // Only a box that's too narrow for any mark may be left blank.
-          shown: Text = if cell.is_striped and not step.is_measured { "?" } else { "{holds}" }
-          may_be_blank = cell.is_striped and cell.right - cell.left < 8
-          expect cell.number == shown or (may_be_blank and cell.number == "")
-          next += 1
-          edge = cell.right
-        }
-
-        piece_ends.push(edge)
+        // Only a box that has no number yet, and is too narrow for any mark, may be left blank.
+        shown: Text = if cell.is_striped and not step.is_measured { "?" } else { "{holds}" }
+        may_be_blank = shown == "?" and cell.right - cell.left < 8
+        expect cell.number == shown or (may_be_blank and cell.number == "")
+        next += 1
+        edge = cell.right
       }
 
-      expect seen[at].cells.size == next
-      expect seen[at].dividers == piece_ends[..piece_ends.size - 1]
+      piece_ends.push(edge)
     }
+
+    expect seen[at].cells.size == next
+    expect seen[at].dividers == piece_ends[..piece_ends.size - 1]
   }
+}
+
+test "every bar of a key is drawn as its pieces say" (level: Level, seed: u32) {
+  for step in key.explain(maker.make(level, seed), people()).steps { expect_true_bars(step) }
+}
+
+// Draws a bar beside a longer one of each size, up to the largest herd with a loan.
+fn expect_true_at_any_scale(amounts: [Amount], is_measured: Bool) {
+  bar = Bar { hand: 0, label: "Amira", pieces: amounts.map(amount => Piece { amount }) }
+  box_size = each(1, 2)
+  for animals in 40..=74 {
+    longer = Bar { hand: 1, label: "Bashir", pieces: [Piece { amount: Amount { animals } }] }
+    step = Step { heading: "", lines: [], bars: [bar, longer], box_size, is_measured }
+    if length(bar, step) > animals { continue }
+    expect_true_bars(step)
+
+    var sheet = Page.new(:a4)
+    draw(edit sheet, left_edge, step)
+    expect drawing.misplaced_text(sheet.finish("", "")) == []
+  }
+}
+
+test "at any scale, each of a share's equal parts has its number" {
+  part = Amount { boxes: each(0, 1, 2), animals: each(1, 2) }
+  expect_true_at_any_scale(List.filled(each(2..=12), part), is_measured: false)
+}
+
+test "at any scale, what stays and what's moved each have their number" {
+  stays = Amount { boxes: each(0, 1, 3), animals: each(1, 2, 39, 70) }
+  moved = each(Amount { animals: 1 }, Amount { animals: 2 }, Amount { boxes: 1 })
+  expect_true_at_any_scale([stays, moved], is_measured: false)
+}
+
+test "at any scale, each unit has its number" {
+  expect_true_at_any_scale(
+    [Amount { boxes: each(1..=4), animals: each(0, 1, 2, 50) }],
+    is_measured: true,
+  )
 }
 
 test "the legend explains the stripes only if there are boxes" {
