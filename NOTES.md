@@ -50,6 +50,9 @@ Rules 1 to 9 hold for a teacher's story too.
   same loan is drawn in them. Only a teacher's story gets a working like the 41 camels'.
 - A cell that stays has its herder's light tint, one that's put back is dark with a white number, and
   one that's taken off is white with a dashed outline. A box or unit is striped, around its number.
+- A number that's too wide for its cell goes right below it. If its neighbors would push it out from
+  under the cell, the equal cells get a bracket and one label, such as "12 parts of 1" or "12 parts of
+  (1 box + 1)". A box that isn't measured yet has no number, and its "?" is left out if it doesn't fit.
 - In the key's working, an amount such as "1 unit + 27" or "18 equal boxes" stays on one line too.
 - On either paper, what's on a page is centered from side to side. A key that's too long for its page
   is shrunk to fit. The story's working space takes the room that's left, or is left out, along with

@@ -163,6 +163,7 @@ It's proved that no riddle gets past this check without those holding.
 - How a bar is cut into parts, and the bars of "Start from the end" and "Measure a box".
 - The drawings, which are read back from the SVG: each cell's width, number and fill, and who stands
   at each end of an arrow.
+- That each cell's number is in it, right below it, or in one label for a row of equal cells.
 - That a sketch has any loan and any extra that its sentence has.
 - That the kinds of cell differ in gray, and that their numbers are clear (src/gray.tests). The grays
   are worked out from the SVG's colors.

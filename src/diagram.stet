@@ -9,6 +9,7 @@ pub const width = 330
 const fewest_across = 15  // Keeps a herd of one from filling the width.
 const bar_height = 20
 const digits = Font { size: 11, anchor: :middle }
+const unknown: Str = "?"
 
 // The stripes that mark a box, for light fills and for dark ones. A page with bars needs this once.
 pub const stripes: Html = """
@@ -35,7 +36,7 @@ fn cells(bar: Bar, step: Step) -> List<Cell> {
   var cells = List<Cell>(), from = 0
   for piece in bar.pieces {
     for _ in 0..piece.amount.boxes {
-      label: Text = if step.is_measured { "{step.box_size}" } else { "?" }
+      label: Text = if step.is_measured { "{step.box_size}" } else { unknown }
       cells.push(Cell { from, to: from + step.box_size, fate: piece.fate, is_box: true, label })
       from += step.box_size
     }
@@ -66,6 +67,52 @@ fn animals_across(step: Step) -> Int {
   max(longest, fewest_across)
 }
 
+// Where a cell is on the page. If its number is too wide for it, that's centered at `below`.
+data Spot { cell: Cell, x: Int, end: Int, below: Int? }
+
+fn lay_out(bar: Bar, step: Step, left: Int) -> List<Spot> {
+  across = animals_across(step)
+  var spots = List<Spot>()
+  var free_below = left  // Where the next number that's too wide for its cell can start.
+  for cell in cells(bar, step) {
+    (x, end) = (left + cell.from * width / across, left + cell.to * width / across)
+    needed = digits.measure(cell.label)
+    var below: Int? = none
+    if needed >= end - x and cell.label != unknown {
+      center = max((x + end) / 2, free_below + needed / 2)
+      below = center
+      free_below = center + needed / 2 + 4
+    }
+
+    spots.push(Spot { cell, x, end, below })
+  }
+
+  spots
+}
+
+// Whether the numbers before it have pushed a cell's number out from under it.
+fn Spot.strays(self) -> Bool { @below is some(center) and center >= @end }
+
+// A stretch of a bar that has one label for all of its cells.
+data Group { x: Int, end: Int, label: Text }
+
+fn group_of(spots: [Spot], parts: Int, each_holds: Str) -> Group {
+  Group { x: spots[0].x, end: spots[spots.size - 1].end, label: "{parts} parts of {each_holds}" }
+}
+
+// The whole bar, if it's cut into equal parts, and otherwise each run of equal, narrow cells.
+fn equal_groups(bar: Bar, spots: [Spot]) -> List<Group> {
+  part = bar.pieces[0].amount
+  if bar.pieces.size > 1 and bar.pieces.all(piece => piece.amount == part) {
+    return [group_of(spots, bar.pieces.size, key.term(part))]
+  }
+
+  spots
+    .chunks_by(spot => spot.cell.label)
+    .filter(run => run.size > 1 and run.any(spot => spot.below is not none))
+    .map(run => group_of(run, run.size, run[0].cell.label))
+}
+
 // Draws the bars one below the other, and moves down past them.
 pub fn draw(edit sheet: Page, left: Int, step: Step) {
   for bar in step.bars {
@@ -89,24 +136,25 @@ fn draw_bar(edit sheet: Page, left: Int, bar: Bar, step: Step) {
     return
   }
 
-  var free_below = left  // Where the next number that's too wide for its cell can start.
-  for cell in cells(bar, step) {
-    (x, end) = (left + cell.from * width / across, left + cell.to * width / across)
+  spots = lay_out(bar, step, left)
+  groups = if spots.any(spot => spot.strays()) { equal_groups(bar, spots) } else { [] }
+  for Spot { cell, x, end, below } in spots {
     paint = paint_for(cell.fate, bar.hand)
     draw_cell(edit sheet, x, top, end - x, paint, cell.is_box)
+    if groups.any(group => group.x <= x < group.end) { continue }
 
     needed = digits.measure(cell.label)
-    if needed + 1 <= end - x {
+    if below is some(center) {
+      sheet.write(center, top + bar_height + 11, cell.label, digits)
+      sheet.y = top + bar_height + 13
+    } else if needed < end - x {
       if cell.is_box { clear_stripes(edit sheet, x, top, end - x, needed, paint) }
 
       sheet.write((x + end) / 2, top + 14, cell.label, Font { ..digits, color: paint.ink })
-    } else if not cell.is_box {
-      center = max((x + end) / 2, free_below + needed / 2)
-      sheet.write(center, top + bar_height + 11, cell.label, digits)
-      free_below = center + needed / 2 + 4
-      sheet.y = top + bar_height + 13
     }
   }
+
+  for group in groups { draw_label(edit sheet, left, top + bar_height, group) }
 
   // A heavier line parts the pieces, since one piece may have many cells.
   var from = 0
@@ -115,6 +163,20 @@ fn draw_bar(edit sheet: Page, left: Int, bar: Bar, step: Step) {
     x = left + from * width / across
     sheet.add("<path d='M{x} {top - 2}v{bar_height + 4}' stroke='{page.ink}' stroke-width='2'/>\n")
   }
+}
+
+// Draws a bracket under a group's cells and its label under that, and moves down past them.
+fn draw_label(edit sheet: Page, left: Int, bottom: Int, group: Group) {
+  (tips, base) = (bottom + 3, bottom + 6)
+  sheet.add("""
+    <polyline points="{group.x},{tips} {group.x},{base} {group.end},{base} {group.end},{tips}" fill="none" stroke="{page.faint_ink}"/>
+
+    """)
+
+  half = digits.measure(group.label).ceil_div(2)
+  center = ((group.x + group.end) / 2).clamp(left + half, left + width - half)
+  sheet.write(center, base + 11, group.label, digits)
+  sheet.y = base + 16
 }
 
 fn draw_cell(edit sheet: Page, x: Int, y: Int, size: Int, paint: Paint, is_box: Bool) {

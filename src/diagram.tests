@@ -157,15 +157,33 @@ test "bars are drawn to one scale, and each cell shows what it holds" {
 }
 
 test "a number that's too wide for its cell goes below it, clear of its neighbor" {
-  pieces = [64, 1, 1].map(animals => Piece { amount: Amount { animals } })
+  pieces = [1, 1, 45].map(animals => Piece { amount: Amount { animals } })
   bars: List<Bar> = [Bar { hand: 0, label: "Amira", pieces }, Bar { hand: 1, label: "", pieces }]
   step = Step { heading: "", lines: [], bars, box_size: 1 }
   texts = shapes_drawn(sheet => draw(edit sheet, 0, step)).filter(shape => shape.tag == "text")
-  [_, inside, first, second, next_caption, ..] = texts else panic("each cell has a number")
-  expect [inside.text, first.text, second.text] == ["64", "1", "1"]
+  [_, first, second, inside, next_caption, ..] = texts else panic("each cell has a number")
+  expect [inside.text, first.text, second.text] == ["45", "1", "1"]
   expect first.number("y") == second.number("y") >= inside.number("y") + 17
-  expect 320 < first.number("x") < 325 and second.number("x") >= first.number("x") + 9
+  expect 0 < first.number("x") < 7 and second.number("x") >= first.number("x") + 9
   expect next_caption.number("y") >= first.number("y") + 11
+}
+
+test "equal cells have one label where a number would otherwise leave its cell" {
+  (one, mixed) = (Amount { animals: 1 }, Amount { boxes: 1, animals: 1 })
+  cases: List<(List<Amount>, Str)> = [
+    ([Amount { animals: 70 }, one, one], "70|2 parts of 1"),
+    (List.filled(12, mixed), "12 parts of (1 box + 1)"),
+    ([Amount { animals: 71 }, one], "71|1"),
+    (List.filled(3, Amount { animals: 2 }), "2|2|2"),
+  ]
+  longer = Bar { hand: 1, label: "", pieces: [Piece { amount: Amount { animals: 72 } }] }
+  for (amounts, words) in cases {
+    bar = Bar { hand: 0, label: "", pieces: amounts.map(amount => Piece { amount }) }
+    step = Step { heading: "", lines: [], bars: [bar, longer], box_size: 1 }
+    shapes = shapes_drawn(sheet => draw(edit sheet, 0, step))
+    numbers = shapes.filter(shape => shape.get("text-anchor") == "middle").map(shape => shape.text)
+    expect numbers.join("|") == "{words}|72"
+  }
 }
 
 test "an empty herd has no cells, and says so" {

@@ -85,7 +85,7 @@ fn written(amount: Amount, one: Str, many: Str) -> Text {
 }
 
 // An amount as one term of a sum.
-fn term(amount: Amount) -> Text {
+pub fn term(amount: Amount) -> Text {
   if amount.boxes != 0 and amount.animals != 0 { "({in_boxes(amount)})" } else { in_boxes(amount) }
 }
 
