@@ -1,11 +1,7 @@
 # Notes
 
 ## Open questions
-- Should a story with fewer `tell` lines than herders be refused, or have facts added? The ticket says
-  that the final facts are the ones listed, and doesn't list this among its refusals. But `tell total`
-  alone, for two herders, leaves their herds open, against rule 4. So today it's refused, on its last
-  `tell` line. That holds even where only whole numbers or a total of 0 would rule out other starts,
-  since the key has no method for that (rule 6).
+None.
 
 ## Rules that must always hold
 1. No animal is ever split. Every fraction comes out whole, and nobody gives more than they have.
@@ -26,7 +22,7 @@
 14. Wherever a share or a doubling counts borrowed animals, its sentence and its sketch say so.
 15. Without `--story`, a level and a seed always give the same riddle and the same working.
 
-Rules 1 to 9 hold for a teacher's story too.
+Rules 1 to 9 and 14 hold for a teacher's story too.
 
 ## Other rules
 - A riddle asks for the starting herd of each of its one to three herders.
@@ -68,6 +64,8 @@ Rules 1 to 9 hold for a teacher's story too.
   So a second loan, or a wrong event after a loan, is reported on its own line, and the message names
   the loan's line too. A loan that's still open at the end, or isn't needed, is reported where it's
   borrowed. A `tell` line is judged by the herders above it.
+- A story with fewer `tell` lines than herders is refused on its last `tell` line, even where only
+  whole numbers or a total of 0 would rule out other starts.
 - A story file has no events if all of its lines are blank or begin with `herder` or `tell`.
 - A start that's under 6 or over the level's limit breaks a rule of the numbers, and not of the file.
 - A page would replace the story file if `--out`, `--key` or the shell sends it there, by any name.

@@ -579,6 +579,10 @@ test "a story with wrong final facts, or too few, gets no page" with scenarios {
       ),
       ("{ann}tell Ann\ntell Ben\n\nAnn gives Ben 2\n", "line 8: the events have to come before"),
       ("{ann}tell total\n", "line 5: the story can't be worked backward from so few final facts"),
+      (
+        "herder Ann 16\nherder Ben 20\nBen takes 1/4 of Ann's original\ntell total\n",
+        "line 4: the story can't be worked backward from so few final facts",
+      ),
       ("herder Omar\ntell Omar\n", "the story file has no events"),
     ]
     pages = each("--animal goat --text", "--out story.svg --key key.svg")
