@@ -1,6 +1,7 @@
 // These tests run the real main on a simulated machine.
 import server/scenarios { CommandResult, read_file, run_command, write_file }
 import ./drawing
+import ./wording { glossary }
 
 fn with_tool(scene: fn()) { scenarios.run(main, autostart: false, scene) }
 
@@ -164,7 +165,7 @@ test "the 17 camels, from a file" with scenarios {
 
       How many camels were in Omar's original herd?
 
-      An "original herd" is that person's herd at the very start. "What remains" is all that's in the herd at that moment.
+      {glossary}
 
       Sharing Out the Herd: own story, level medium, seed 1
 
@@ -199,7 +200,7 @@ test "a teacher's story and its key" with scenarios {
 
       How many goats were in Bashir's original herd?
 
-      An "original herd" is that person's herd at the very start. "What remains" is all that's in the herd at that moment.
+      {glossary}
 
       Sharing Out the Herd: own story, level easy, seed 1
       At the start, Bashir had 18 goats.
@@ -263,7 +264,7 @@ test "accents, long names, extra spaces and Windows line ends" with scenarios {
 
       How many sheep did Zoë, Maximilian and Élodie each have at the start?
 
-      An "original herd" is that person's herd at the very start. "What remains" is all that's in the herd at that moment.
+      {glossary}
 
       Sharing Out the Herd: own story, level easy, seed 5
 
@@ -293,7 +294,7 @@ test "the only start is found, and twelfths and tenths are in words" with scenar
 
       How many llamas were in Ines's original herd?
 
-      An "original herd" is that person's herd at the very start. "What remains" is all that's in the herd at that moment.
+      {glossary}
 
       Sharing Out the Herd: own story, level easy, seed 12345
 
@@ -424,7 +425,7 @@ test "a story can end as it does in the book, on the hard level" with scenarios 
 
       How many camels did Ann, Ben and Cat each have at the start?
 
-      An "original herd" is that person's herd at the very start. "What remains" is all that's in the herd at that moment.
+      {glossary}
 
       Sharing Out the Herd: own story, level hard, seed 1
 
@@ -459,7 +460,7 @@ test "the key quotes the listed facts in order, and works from them" with scenar
 
       How many goats did Ann and Ben each have at the start?
 
-      An "original herd" is that person's herd at the very start. "What remains" is all that's in the herd at that moment.
+      {glossary}
 
       Sharing Out the Herd: own story, level easy, seed 1
       At the start, Ann had 16 goats and Ben had 20 goats.
@@ -523,7 +524,7 @@ test "seven events can be followed by final facts" with scenarios {
 
       How many sheep did Omar, Zoë and Ines each have at the start?
 
-      An "original herd" is that person's herd at the very start. "What remains" is all that's in the herd at that moment.
+      {glossary}
 
       Sharing Out the Herd: own story, level medium, seed 9
 
@@ -557,7 +558,7 @@ test "a herd that's listed may be empty" with scenarios {
 
       How many llamas did Omar and Zoë each have at the start?
 
-      An "original herd" is that person's herd at the very start. "What remains" is all that's in the herd at that moment.
+      {glossary}
 
       Sharing Out the Herd: own story, level medium, seed 2
 
@@ -622,7 +623,7 @@ test "both pages say that a doubling of the borrower's herd counts the loan" wit
 
       How many goats did Omar and Zoë each have at the start?
 
-      An "original herd" is that person's herd at the very start. "What remains" is all that's in the herd at that moment.
+      {glossary}
 
       Sharing Out the Herd: own story, level easy, seed 1
       At the start, Omar had 10 goats and Zoë had 20 goats.
@@ -692,7 +693,7 @@ test "a doubling of another herd, or after the loan is repaid, doesn't mention i
 
       How many sheep did Ann and Ben each have at the start?
 
-      An "original herd" is that person's herd at the very start. "What remains" is all that's in the herd at that moment.
+      {glossary}
 
       Sharing Out the Herd: own story, level medium, seed 1
 
@@ -730,7 +731,7 @@ test "the 41 camels are worked out with 21 boxes" with scenarios {
 
       How many camels were in Omar's original herd?
 
-      An "original herd" is that person's herd at the very start. "What remains" is all that's in the herd at that moment.
+      {glossary}
 
       Sharing Out the Herd: own story, level medium, seed 1
       At the start, Omar had 41 camels.
@@ -801,7 +802,7 @@ test "two thirds and then a tenth of 30 are worked out with 10 boxes" with scena
 
       How many goats were in Omar's original herd?
 
-      An "original herd" is that person's herd at the very start. "What remains" is all that's in the herd at that moment.
+      {glossary}
 
       Sharing Out the Herd: own story, level easy, seed 1
       At the start, Omar had 30 goats.
@@ -857,7 +858,7 @@ test "separate accents and no-break spaces are read as they look" with scenarios
 
       How many llamas did Zoë and Frédérique each have at the start?
 
-      An "original herd" is that person's herd at the very start. "What remains" is all that's in the herd at that moment.
+      {glossary}
 
       Sharing Out the Herd: own story, level medium, seed 1
 
