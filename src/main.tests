@@ -3,7 +3,7 @@ import server/scenarios { CommandResult, read_file, run_command, write_file }
 import ./drawing
 import ./wording { glossary }
 
-fn with_tool(scene: fn()) { scenarios.run(main, autostart: false, scene) }
+pub fn with_tool(scene: fn()) { scenarios.run(main, autostart: false, scene) }
 
 test "the story is printed, or else saved" with scenarios {
   with_tool(() => {
@@ -135,7 +135,7 @@ test "on Letter too, the key never replaces the story" with scenarios {
   })
 }
 
-fn write_story(text: Str) { write_file("story.txt", text) }
+pub fn write_story(text: Str) { write_file("story.txt", text) }
 
 test "the 17 camels, from a file" with scenarios {
   with_tool(() => {
@@ -299,77 +299,6 @@ test "the only start is found, and twelfths and tenths are in words" with scenar
       Sharing Out the Herd: own story, level easy, seed 12345
 
       """
-  })
-}
-
-// Runs a command that has to be refused, and returns its message.
-fn refusal(options: Str) -> Text {
-  before = read_file("story.txt")
-  result = run_command("--story story.txt --seed 1 {options}")
-  if result.exit_code != 1 or result.stdout != "" { panic("it wasn't refused: {result.stderr}") }
-  if read_file("story.svg") is not none or read_file("key.svg") is not none { panic("it saved") }
-  if read_file("story.txt") != before { panic("the story file changed") }
-  result.stderr
-}
-
-test "a story that's refused prints and saves no page" with scenarios {
-  with_tool(() => {
-    (text, level, message) = each(
-      (
-        "herder Omar 20\n\nOmar gives Lucy 3\nBen takes 1/3 of Omar's remainder\n",
-        "easy",
-        "line 4: the fraction doesn't come out whole",
-      ),
-      (
-        "herder Omar\nOmar borrows 2\nLucy takes 1/2 of Omar's remainder\nOmar repays\n",
-        "hard",
-        "no starting herds fit",
-      ),
-      (
-        "herder Omar 12\nAli takes 1/2 of Omar's original\nBilal takes 1/3 of Omar's original\n"
-          + "Karim takes 1/6 of Omar's original\n",
-        "medium",
-        "the story can't be worked backward: other starting herds",
-      ),
-      (
-        "herder Omar\nOmar gives Ben 2\nOmar borrows 1\nLucy takes 1/3 of Omar's remainder\n",
-        "medium",
-        "line 3: this loan is never repaid",
-      ),
-      (
-        "herder Omar 30\nAli takes 1/3 of Omar's original\nBilal takes 1/10 of Omar's original\n",
-        "medium",
-        "the story can't be worked backward: with a herd of 30 for Omar, the key would need 30 equal",
-      ),
-      ("herder Zoë 5\nZoë gives zoë 1", "easy", "line 2: zoë isn't a name"),
-      (
-        "herder E\u{301}lodie 12\nherder Omar 9\nOmar gives Émile 3\n",
-        "medium",
-        "line 3: Élodie and Émile share an initial",
-      ),
-      ("herder\u{a0}Omar\n\u{a0}\n", "easy", "the story file has no events"),
-      ("herder omar\n\n", "easy", "the story file has no events"),
-    )
-    write_story(text)
-    pages = each("--animal camel --text", "--out story.svg --key key.svg")
-    expect refusal("--level {level} {pages}").starts_with("herd: {message}")
-  })
-}
-
-test "a story file that's missing or isn't UTF-8 can't be read" with scenarios {
-  with_tool(() => {
-    expect refusal("--out story.svg")
-      == "herd: the story file can't be read: \"story.txt\": no such file or folder\n"
-    write_file("story.txt", concat(["herder Zo", [0xeb], "\nZo gives Al 1"]))
-    expect refusal("--out story.svg").starts_with("herd: the story file can't be read: ")
-  })
-}
-
-test "no page replaces the story file, and that's said before any line is blamed" with scenarios {
-  with_tool(() => {
-    write_story(each("herder Al\nAl gives Bo 1", "herder Al\nAl sings"))
-    pages = each("-o story.txt -k key.svg", "-o story.svg -k ./story.txt", "-k story.txt")
-    expect refusal(pages) == "herd: the story file would be replaced by a page\n"
   })
 }
 
@@ -563,34 +492,6 @@ test "a herd that's listed may be empty" with scenarios {
       Sharing Out the Herd: own story, level medium, seed 2
 
       """
-  })
-}
-
-test "a story with wrong final facts, or too few, gets no page" with scenarios {
-  with_tool(() => {
-    omar = "herder Omar\nherder Zoë\nLucy takes 1/3 of Omar's original\nZoë gives Omar 2\n"
-    ann = "herder Ann 16\nherder Ben 20\nBen takes 1/4 of Ann's original\n"
-      + "Ann takes 1/3 of Ben's remainder\n"
-    cases: List<(Text, Str)> = [
-      ("{omar}\ntell Omar\ntell Zoë\ntell Lucy\n", "line 8: Lucy isn't a herder"),
-      ("{ann}tell Ann\ntell Ben\ntell Ann\n", `line 7: "tell Ann" is already listed`),
-      (
-        "herder Omar\nLucy takes 1/3 of Omar's original\ntell Omar\ntell total\n",
-        "line 4: a total needs more than one herder",
-      ),
-      ("{ann}tell Ann\ntell Ben\n\nAnn gives Ben 2\n", "line 8: the events have to come before"),
-      ("{ann}tell total\n", "line 5: the story can't be worked backward from so few final facts"),
-      (
-        "herder Ann 16\nherder Ben 20\nBen takes 1/4 of Ann's original\ntell total\n",
-        "line 4: the story can't be worked backward from so few final facts",
-      ),
-      ("herder Omar\ntell Omar\n", "the story file has no events"),
-    ]
-    pages = each("--animal goat --text", "--out story.svg --key key.svg")
-    for (text, message) in cases {
-      write_story(text)
-      expect refusal("--level medium {pages}").starts_with("herd: {message}")
-    }
   })
 }
 
