@@ -2,7 +2,7 @@
 """Sends the story and the key to every pair of places, and checks that neither is lost in silence.
 
 A place can be reached by its name, by a link or through a stream that the shell has redirected,
-which the simulated machine of src/main.tests can't show.
+which the simulated machine of src/command/saving.tests can't show.
 """
 import os
 import subprocess
