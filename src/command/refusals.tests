@@ -65,8 +65,19 @@ fn refused_stories() -> List<(Level, Text, Text)> {
       "herder Omar|Omar borrows 2|Lucy takes 1/2 of Omar's remainder|Omar repays|",
       "no starting herds fit",
     ),
+    (
+      :medium,
+      "herder Omar 12|Omar gives Lucy 1|Omar borrows 1|Ben takes 1/3 of Omar's original|Omar repays|",
+      "line 3: the loan isn't needed",
+    ),
 
     // No start can be worked backward.
+    (
+      :medium,
+      "herder Omar|herder Zoë|Omar gives Zoë 3|Lucy takes 1/3 of Zoë's original|",
+      "{unworkable}: event 2 is a share of an original herd that has changed, and the key can only "
+        + "undo that for the first herder, Omar",
+    ),
     (
       :medium,
       "herder Omar 12|Ali takes 1/2 of Omar's original|Bilal takes 1/3 of Omar's original|"
@@ -77,6 +88,12 @@ fn refused_stories() -> List<(Level, Text, Text)> {
       :medium,
       "herder Omar 30|Ali takes 1/3 of Omar's original|Bilal takes 1/10 of Omar's original|",
       "{unworkable}: with a herd of 30 for Omar, the key would need 30 equal",
+    ),
+    (
+      :hard,
+      "herder Omar 70|Ali takes 1/2 of Omar's original|Bilal takes 1/5 of Omar's original|"
+        + "Karim takes 1/7 of Omar's original|",
+      "{unworkable}: with a herd of 70 for Omar, the key would need 35 equal boxes",
     ),
   ]
 }
@@ -101,8 +118,22 @@ test "a story file that's missing or isn't UTF-8 can't be read" with scenarios {
 
 test "no page replaces the story file, and that's said before any line is blamed" with scenarios {
   with_tool(() => {
-    write_story(each("herder Al\nAl gives Bo 1", "herder Al\nAl sings"))
-    pages = each("-o story.txt -k key.svg", "-o story.svg -k ./story.txt", "-k story.txt")
+    write_story(
+      each("herder Omar 12\nOmar gives Lucy 3\n", "herder Al\nAl gives Bo 1", "herder Al\nAl sings")
+    )
+    pages = each(
+      "--out story.txt",
+      "-o story.txt -k key.svg",
+      "-o story.svg -k ./story.txt",
+      "-k story.txt",
+    )
     expect refusal(pages) == "herd: the story file would be replaced by a page\n"
+  })
+}
+
+test "a file with no events is told so, even if a page would replace it" with scenarios {
+  with_tool(() => {
+    write_story(each("herder Al\n", "herder al\ntell\n"))
+    expect refusal("--out story.txt") == "herd: the story file has no events\n"
   })
 }

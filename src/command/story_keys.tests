@@ -128,6 +128,56 @@ test "the key quotes the listed facts in order, and works from them" with scenar
   })
 }
 
+test "a total that's listed beside every herd leaves nothing to work out" with scenarios {
+  with_tool(() => {
+    write_story("""
+      herder Ann 12
+      herder Ben 7
+      Ann doubles Ben
+      tell total
+      tell Ben
+      tell Ann
+
+      """)
+    result =
+      run_command("--story story.txt --level hard --seed 1 --animal goat --text --key /dev/stdout")
+    expect result.exit_code == 0 and result.stdout == """
+      The Neighbors' Goats
+
+      Ann and Ben are neighbors, and each keeps a herd of goats.
+
+      1. Ann gives Ben as many goats as Ben already has, doubling Ben's herd.
+
+      At the end:
+      - Together, Ann and Ben have 19 goats.
+      - Ben has 14 goats.
+      - Ann has 5 goats.
+
+      How many goats did Ann and Ben each have at the start?
+
+      {glossary}
+
+      Sharing Out the Herd: own story, level hard, seed 1
+      At the start, Ann had 12 goats and Ben had 7 goats.
+
+      Start from the end: Together, Ann and Ben have 19 goats. Ben has 14 goats. Ann has 5 goats.
+
+      Undo event 1: Ann gives Ben as many goats as Ben already has, doubling Ben's herd.
+        The gift is half of Ben's herd: 14 ÷ 2 = 7.
+        Ann had 5 + 7 = 12.
+        Ben had 14 − 7 = 7.
+
+      Check by playing the story forward
+        After      Ann  Ben  In all
+        the start   12    7      19
+        event 1      5   14      19
+
+      Sharing Out the Herd: own story, level hard, seed 1
+
+      """
+  })
+}
+
 test "both pages say that a doubling of the borrower's herd counts the loan" with scenarios {
   with_tool(() => {
     write_story("""
@@ -186,6 +236,84 @@ test "both pages say that a doubling of the borrower's herd counts the loan" wit
         event 2       4   20     8        2             30
         event 3       8   16     8        2             30
         event 4       6   16     8        0             30
+
+      Sharing Out the Herd: own story, level easy, seed 1
+
+      """
+  })
+}
+
+test "the 17 camels are worked out with 18 boxes" with scenarios {
+  with_tool(() => {
+    write_story("""
+      herder Omar 17
+      Omar borrows 1
+      Ali takes 1/2 of Omar's original
+      Bilal takes 1/3 of Omar's original
+      Karim takes 1/9 of Omar's original
+      Omar repays
+
+      """)
+    result =
+      run_command("--story story.txt --level easy --seed 1 --animal camel --text --key /dev/stdout")
+    expect result.exit_code == 0 and result.stdout == """
+      Omar and the Borrowed Camel
+
+      Omar keeps a herd of camels. Ali, Bilal and Karim come to visit, bringing no camels.
+
+      1. To make the next division work, Omar borrows 1 camel from a trader.
+      2. Ali takes one half of Omar's original herd, counting the borrowed camel.
+      3. Bilal takes one third of Omar's original herd, counting the borrowed camel.
+      4. Karim takes one ninth of Omar's original herd, counting the borrowed camel.
+      5. Omar returns the borrowed camel to the trader.
+
+      At the end:
+      - Omar has no camels left.
+
+      How many camels were in Omar's original herd?
+
+      {glossary}
+
+      Sharing Out the Herd: own story, level easy, seed 1
+      At the start, Omar had 17 camels.
+
+      Start from the end: Omar has no camels left.
+
+      Undo event 5: Omar returns the borrowed camel to the trader.
+        Omar had 0 + 1 = 1.
+
+      Undo event 4: Karim takes one ninth of Omar's original herd, counting the borrowed camel.
+        Draw Omar's original herd, counting the borrowed camel, as 18 equal boxes.
+        Karim took one ninth, which is 2 boxes.
+        Omar had 2 boxes + 1.
+
+      Undo event 3: Bilal takes one third of Omar's original herd, counting the borrowed camel.
+        Draw Omar's original herd, counting the borrowed camel, as 18 equal boxes.
+        Bilal took one third, which is 6 boxes.
+        Omar had (2 boxes + 1) + 6 boxes = 8 boxes + 1.
+
+      Undo event 2: Ali takes one half of Omar's original herd, counting the borrowed camel.
+        Draw Omar's original herd, counting the borrowed camel, as 18 equal boxes.
+        Ali took one half, which is 9 boxes.
+        Omar had (8 boxes + 1) + 9 boxes = 17 boxes + 1.
+
+      Undo event 1: To make the next division work, Omar borrows 1 camel from a trader.
+        Omar had (17 boxes + 1) − 1 = 17 boxes.
+
+      Measure a box
+        Omar's original herd is 17 boxes.
+        With the borrowed camel, it's 17 boxes + 1.
+        We drew that as 18 boxes, so the other 1 box must hold 1.
+        Omar began with 17 × 1 = 17.
+
+      Check by playing the story forward
+        After      Omar  Ali  Bilal  Karim  On loan  All but loans
+        the start    17    0      0      0        0             17
+        event 1      18    0      0      0        1             17
+        event 2       9    9      0      0        1             17
+        event 3       3    9      6      0        1             17
+        event 4       1    9      6      2        1             17
+        event 5       0    9      6      2        0             17
 
       Sharing Out the Herd: own story, level easy, seed 1
 
