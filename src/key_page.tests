@@ -70,7 +70,7 @@ fn working_of(level: Level, seed: u32) -> List<Text> {
   drawing.shapes_of(svg).filter(shape => shape.is_text(body.size)).map(line => line.text)
 }
 
-test "the sums that were cut in the first easy and hard keys are each on one line" {
+test "a sum that doesn't fit at the end of a line moves whole to the next" {
   expect working_of(:easy, 1).any(line => line.contains("9 ÷ 3 = 3."))
   expect working_of(:hard, 1).any(line => line.contains("(2 boxes + 16) ÷ 2 = 1 box + 8."))
 }

@@ -109,7 +109,7 @@ fn starts(level: Level) -> Text {
 
 // A teacher makes a lost key again from the seed on a printed page. If a change makes this fail,
 // pages that are already printed will get the wrong keys.
-test "a seed still gives the riddle that it gave before" {
+test "each seed keeps its own riddle" {
   expect starts(:easy) == "21 18 12 12 15 21 7+17 38 9+9 20 12+18 34"
   expect starts(:medium) == "36 48 12+14 18+7 48+9 48 40+8 44+6 36 23 36+30 23"
   expect starts(:hard)
