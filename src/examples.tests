@@ -2,6 +2,7 @@
 import ./backward { Puzzle }
 import ./cast { Animal, Cast }
 import ./facts { Fact }
+import ./script { Script }
 import ./story { Basis, Count, Event, Fraction, Hand, Loan, Share, Transfer }
 
 pub fn share(
@@ -32,6 +33,9 @@ pub fn double(from: Hand, to: Hand, borrowed: Size = 0) -> Event {
 
 pub fn borrow(borrower: Hand, count: Count) -> Event { :borrow(Loan { borrower, count }) }
 pub fn repay(borrower: Hand, count: Count) -> Event { :repay(Loan { borrower, count }) }
+
+// A story file that has a line for each part between bars.
+pub fn parsed(lines: Str) -> Script { script.parse(lines.replace("|", "\n")) }
 
 // A herd of 17 is left to three heirs, and nothing is over.
 pub fn seventeen_camels() -> List<Event> {

@@ -1,5 +1,4 @@
-// The file has a line for each part between bars.
-fn parsed(lines: Str) -> Script { script.parse(lines.replace("|", "\n")) }
+import ./examples { parsed }
 
 // The starting herds, as in "12+7", or else the refusal.
 fn outcome(lines: Str, level: Level = :easy, seed: u32 = 1) -> Text {

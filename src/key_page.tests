@@ -1,11 +1,10 @@
 import ./cast { Cast }
 import ./drawing
-import ./examples { people }
+import ./examples { parsed, people }
 import ./fitting
 import ./maker
 import ./plot { Level }
 import ./riddle { Riddle }
-import ./script
 
 test "the page has the answer, every step and every bar's total" (
   level: Level,
@@ -134,7 +133,7 @@ test "the narrowest cells of a teacher's story can be seen, and their numbers ha
     "herder Al 24|herder Bo 70|Cy takes 1/8 of Al's original|Cy takes 5/12 of Al's original",
     "herder Al 24|herder Bo 60|Bo doubles Al|Cy takes 11/12 of Al's original and 25 more",
   )
-  made = fitting.make(script.parse(lines.replace("|", "\n")), :hard, each(1, 2, 3))
+  made = fitting.make(parsed(lines), :hard, each(1, 2, 3))
   svg = draw(key.explain(made, examples.widest_people()), "title", "footer", each(Paper.all))
   expect drawing.misplaced_text(svg) == []
 
@@ -144,7 +143,7 @@ test "the narrowest cells of a teacher's story can be seen, and their numbers ha
 }
 
 test "an empty herd that's called 1 unit has no bar" {
-  own = script.parse("herder Al 9\nherder Bo 7\nAl gives Cy 9\ntell Bo\ntell total")
+  own = parsed("herder Al 9|herder Bo 7|Al gives Cy 9|tell Bo|tell total")
   answers = key.explain(fitting.make(own, :easy, 1), people())
   svg = draw(answers, "title", "footer", each(Paper.all))
   expect drawing.misplaced_text(svg) == []
@@ -153,7 +152,7 @@ test "an empty herd that's called 1 unit has no bar" {
 }
 
 test "twelve cells of 1 beside a herd of 67 have one label" {
-  own = script.parse("herder Omar 12\nherder Zoë 60\nZoë takes 7/12 of Omar's original")
+  own = parsed("herder Omar 12|herder Zoë 60|Zoë takes 7/12 of Omar's original")
   named = people().with_names(own.names)
   svg = draw(key.explain(fitting.make(own, :hard, 1), named), "title", "footer", each(Paper.all))
   expect drawing.misplaced_text(svg) == []

@@ -1,8 +1,5 @@
 import unicode
-import ./examples { borrow, double, gift, repay, share }
-
-// The file has a line for each part between bars.
-fn parsed(lines: Str) -> Script { parse(lines.replace("|", "\n")) }
+import ./examples { borrow, double, gift, parsed, repay, share }
 
 fn complaint(lines: Str) -> Text {
   _ = parsed(lines) catch refusal { return refusal.message }
