@@ -1,5 +1,5 @@
 import ./amount { Amount }
-import ./drawing { Shape }
+import ./drawing { Shape, bars_drawn }
 import ./examples { people }
 import ./key { Piece }
 import ./maker
@@ -33,22 +33,19 @@ data SeenBar { caption: Text, cells: List<Seen>, dividers: List<Int> }
 
 const left_edge = 400
 
-fn shapes_drawn(paint: fn(edit Page)) -> List<Shape> {
-  var sheet = Page.new(:a4)
-  paint(edit sheet)
-  shapes = drawing.shapes_of(sheet.finish("", ""))
-  copy shapes[3..shapes.size - 1]  // Without the document, its title, the paper and the footer.
-}
-
-fn is_outline(shape: Shape) -> Bool { shape.tag == "rect" and shape.get("stroke") != "" }
-fn is_stripes(shape: Shape) -> Bool { shape.get("fill").starts_with("url(#") }
 fn look(outline: Shape) -> Text { "{outline.get("fill")} {outline.get("stroke-dasharray")}" }
+
+// The legend's samples, each with what's drawn after it.
+fn legend_drawn(has_boxes: Bool) -> List<List<Shape>> {
+  shapes = drawing.shapes_drawn(sheet => draw_legend(edit sheet, has_boxes))
+  drawing.sections(shapes, shape => shape.is_cell())
+}
 
 // Looks a cell up in the legend, whose sample of what stays has the first herder's tint.
 fn fate_in_legend(outline: Shape, hand: Int) -> Fate {
   if hand != 0 and outline.get("fill") == pictures.tint(0) { panic("each herder has a tint") }
   wanted = look(outline).replace(pictures.tint(hand), pictures.tint(0))
-  legend = drawing.sections(shapes_drawn(sheet => draw_legend(edit sheet, false)), is_outline)
+  legend = legend_drawn(false)
   [entry] = legend.filter(entry => look(entry[0]) == wanted) else panic("one entry looks like it")
   match entry[1].text[..] {
     "stays in the herd" => :stays
@@ -74,10 +71,10 @@ fn read_bar(shapes: [Shape], hand: Int) -> SeenBar {
   if shapes[0].get("fill") != pictures.color(hand) { panic("a caption has its herder's color") }
 
   var seen = List<Seen>()
-  for outline in shapes.filter(is_outline) {
+  for outline in shapes.filter(shape => shape.is_cell()) {
     place = ["x", "y", "width", "height"].map(name => outline.number(name))
     is_striped = shapes.any(shape => {
-      is_stripes(shape) and ["x", "y", "width", "height"].map(name => shape.number(name)) == place
+      shape.is_stripes() and ["x", "y", "width", "height"].map(name => shape.number(name)) == place
     })
 
     (left, right) = (place[0], place[0] + place[2])
@@ -117,7 +114,7 @@ fn read_bar(shapes: [Shape], hand: Int) -> SeenBar {
 }
 
 fn read_bars(step: Step) -> List<SeenBar> {
-  shapes = shapes_drawn(sheet => draw(edit sheet, left_edge, step))
+  shapes = bars_drawn(step, left_edge)
   runs = drawing.sections(shapes, shape => shape.get("font-weight") == "bold")
   List.filled_by(runs.size, at => read_bar(runs[at], step.bars[at].hand))
 }
@@ -160,7 +157,7 @@ test "a number that's too wide for its cell goes below it, clear of its neighbor
   pieces = [1, 1, 45].map(animals => Piece { amount: Amount { animals } })
   bars: List<Bar> = [Bar { hand: 0, label: "Amira", pieces }, Bar { hand: 1, label: "", pieces }]
   step = Step { heading: "", lines: [], bars, box_size: 1 }
-  texts = shapes_drawn(sheet => draw(edit sheet, 0, step)).filter(shape => shape.tag == "text")
+  texts = bars_drawn(step).filter(shape => shape.tag == "text")
   [_, first, second, inside, next_caption, ..] = texts else panic("each cell has a number")
   expect [inside.text, first.text, second.text] == ["45", "1", "1"]
   expect first.number("y") == second.number("y") >= inside.number("y") + 17
@@ -180,7 +177,7 @@ test "equal cells have one label where a number would otherwise leave its cell" 
   for (amounts, words) in cases {
     bar = Bar { hand: 0, label: "", pieces: amounts.map(amount => Piece { amount }) }
     step = Step { heading: "", lines: [], bars: [bar, longer], box_size: 1 }
-    shapes = shapes_drawn(sheet => draw(edit sheet, 0, step))
+    shapes = bars_drawn(step)
     numbers = shapes.filter(shape => shape.get("text-anchor") == "middle").map(shape => shape.text)
     expect numbers.join("|") == "{words}|72"
   }
@@ -189,7 +186,7 @@ test "equal cells have one label where a number would otherwise leave its cell" 
 test "an empty herd has no cells, and says so" {
   bar = Bar { hand: 0, label: "Amira", pieces: [Piece { amount: Amount {} }] }
   step = Step { heading: "", lines: [], bars: [bar], box_size: 1 }
-  expect shapes_drawn(sheet => draw(edit sheet, 0, step)).map(shape => shape.text)
+  expect bars_drawn(step).map(shape => shape.text)
     == ["Amira: 0", "(no bar, since the herd is empty)"]
 }
 
@@ -270,8 +267,8 @@ test "at any scale, each unit has its number" {
 
 test "the legend explains the stripes only if there are boxes" {
   has_boxes = each(false, true)
-  legend = drawing.sections(shapes_drawn(sheet => draw_legend(edit sheet, has_boxes)), is_outline)
-  striped = legend.filter(entry => entry.any(is_stripes))
+  legend = legend_drawn(has_boxes)
+  striped = legend.filter(entry => entry.any(shape => shape.is_stripes()))
   words = striped.flat_map(entry => entry[2..].map(shape => shape.text))
   expect words == if has_boxes { ["equal boxes or units, not known at first"] } else { [] }
 }
@@ -279,9 +276,9 @@ test "the legend explains the stripes only if there are boxes" {
 test "the legend has a sample of a box of each fate, with the bars' own stripes" {
   pieces: List<Piece> = [Piece { amount: Amount { boxes: 1 }, fate: each(Fate.all) }]
   step = Step { heading: "", lines: [], bars: [Bar { hand: 0, label: "", pieces }], box_size: 1 }
-  [box] = drawing.sections(shapes_drawn(sheet => draw(edit sheet, 0, step)), is_outline)
-    else panic("there's one cell")
-  legend = drawing.sections(shapes_drawn(sheet => draw_legend(edit sheet, true)), is_outline)
+  [box] =
+    drawing.sections(bars_drawn(step), shape => shape.is_cell()) else panic("there's one cell")
+  legend = legend_drawn(true)
   expect legend.any(entry => {
     look(entry[0]) == look(box[0]) and entry[1].get("fill") == box[1].get("fill")
   })
@@ -290,7 +287,7 @@ test "the legend has a sample of a box of each fate, with the bars' own stripes"
 test "in gray, the cell that Bashir puts back in hard riddle 1 isn't like the two that stay" {
   step = key.explain(maker.make(:hard, 1), people()).steps[2]
   expect step.heading == "Undo event 6"
-  [_, stays, _, put_back, ..] = shapes_drawn(sheet => draw(edit sheet, 0, step)).filter(is_outline)
-    else panic("the second bar has three cells")
+  [_, stays, _, put_back, ..] =
+    bars_drawn(step).filter(shape => shape.is_cell()) else panic("the second bar has three cells")
   expect (drawing.gray(stays.get("fill")) - drawing.gray(put_back.get("fill"))).abs() >= 64
 }

@@ -1,5 +1,7 @@
 // Reads a finished SVG page back, so that tests can look at what's drawn and where.
-import ./page { Box, Font }
+import ./diagram
+import ./key { Step }
+import ./page { Box, Font, Page }
 
 // One element. `text` is what it holds, if it's a line of text.
 pub data Shape { tag: Text, attributes: Map<Text, Text>, text: Text }
@@ -32,6 +34,24 @@ fn attributes_of(source: Str) -> Map<Text, Text> {
   attributes
 }
 
+// All the text on a page, in order, with a space between lines.
+pub fn words_of(svg: Str) -> Text {
+  shapes_of(svg).filter(shape => shape.tag == "text").map(line => line.text).join(" ")
+}
+
+// The elements that `paint` adds to an empty page.
+pub fn shapes_drawn(paint: fn(edit Page)) -> List<Shape> {
+  var sheet = Page.new(:a4)
+  paint(edit sheet)
+  shapes = shapes_of(sheet.finish("", ""))
+  copy shapes[3..shapes.size - 1]  // Without the document, its title, the paper and the footer.
+}
+
+// The elements of a step's bars, which begin at `left`.
+pub fn bars_drawn(step: Step, left: Int = 0) -> List<Shape> {
+  shapes_drawn(sheet => diagram.draw(edit sheet, left, step))
+}
+
 // An attribute's value, which is empty if it's left out.
 pub fn Shape.get(self, name: Str) -> Str {
   if @attributes.get(name) is some(value) { value } else { "" }
@@ -48,6 +68,12 @@ pub fn Shape.numbers(self, name: Str) -> List<Int> {
 }
 
 pub fn Shape.is_text(self, size: Int) -> Bool { @tag == "text" and @number("font-size") == size }
+
+// Whether it's the outline of one of a bar's cells, or of a sample in the legend.
+pub fn Shape.is_cell(self) -> Bool { @tag == "rect" and @get("stroke") == page.ink }
+
+// Whether it's the stripes that are drawn over a box.
+pub fn Shape.is_stripes(self) -> Bool { @get("fill").starts_with("url(#") }
 
 // Splits the shapes into runs that each begin with a marker, and leaves out any before the first.
 pub fn sections(shapes: [Shape], is_marker: fn(Shape) -> Bool) -> List<List<Shape>> {
@@ -112,7 +138,7 @@ pub fn misplaced_text(svg: Str) -> List<Text> {
 }
 
 test "text that's off the page or on other text is found" {
-  var sheet = page.Page.new(:a4)
+  var sheet = Page.new(:a4)
   for (x, y, word) in [(50, 50, "one"), (60, 55, "two"), (50, 70, "three"), (780, 50, "four")] {
     sheet.write(x, y, word, Font { size: 16 })
   }

@@ -98,9 +98,3 @@ pub fn longest_puzzle(has_spare_fact: Bool) -> Puzzle {
   if has_spare_fact { told.push(:has(0, 4)) }
   Puzzle { herders: 3, events: longest_story(), facts: told }
 }
-
-// All the text on an SVG page, in order, with a space between lines.
-pub fn words_of(svg: Str) -> Text {
-  lines = svg.split_text("</text>").map(before => before.cut_last('>').1 else "")
-  lines.join(" ").replace("&#39;", "'").replace("&quot;", "\"")
-}

@@ -1,11 +1,11 @@
 // Looks at the bars as a black-and-white printer shows them, going only by what's in the SVG.
 import ./amount { Amount }
 import ./diagram
-import ./drawing { Shape, gray }
+import ./drawing { Shape, bars_drawn, gray }
 import ./examples { people }
 import ./key { Bar, Fate, Piece, Step }
 import ./maker
-import ./page { Box, Page }
+import ./page { Box }
 import ./plot { Level }
 import ./story { max_hands }
 
@@ -15,13 +15,6 @@ const apart_with_dashes = 30  // If just one of the two cells has a dashed outli
 const apart_for_lines = 48
 const apart_for_numbers = 128
 
-fn shapes_of_bars(step: Step) -> List<Shape> {
-  var sheet = Page.new(:a4)
-  sheet.add(diagram.stripes)
-  diagram.draw(edit sheet, 0, step)
-  drawing.shapes_of(sheet.finish("", ""))
-}
-
 // A bar of one cell, on the scale of the largest herd, where an animal is under 5 dots wide.
 fn one_cell(hand: Int, fate: Fate, is_box: Bool, size: Int) -> List<Shape> {
   amount = if is_box { Amount { boxes: 1 } } else { Amount { animals: size } }
@@ -30,20 +23,21 @@ fn one_cell(hand: Int, fate: Fate, is_box: Bool, size: Int) -> List<Shape> {
     Bar { hand, label: "", pieces: [Piece { amount, fate }] },
     Bar { hand, label: "", pieces: [Piece { amount: largest }] },
   ]
-  shapes_of_bars(Step { heading: "", lines: [], bars, box_size: size, is_measured: true })
+  bars_drawn(Step { heading: "", lines: [], bars, box_size: size, is_measured: true })
 }
 
 // The grays that are left inside an area once the shapes have been drawn on white paper.
 fn grays_in(area: Box, shapes: [Shape]) -> List<Int> {
   var grays: List<Int> = [255]
   for shape in shapes {
-    if shape.tag != "rect" or shape.get("y") == "" { continue }
+    if shape.tag != "rect" { continue }
     box = shape.bounds()
     if not drawing.overlap(box, area) { continue }
 
     if shape.get("fill").strip_prefix("url(#") is some(id) {
-      at = shapes.find_where(pattern => "{pattern.get("id")})" == id) else panic("{id} is defined")
-      grays.append(grays.map(below => striped(below, shapes[at], shapes[at + 1])))
+      defined = drawing.shapes_of(diagram.stripes.xml())
+      at = defined.find_where(pattern => "{pattern.get("id")})" == id) else panic("{id} is defined")
+      grays.append(grays.map(below => striped(below, defined[at], defined[at + 1])))
     } else {
       if covers(box, area) { grays.clear() }
       grays.push(gray(shape.get("fill")))
@@ -73,8 +67,7 @@ data Look { fill: Int, stripes: List<Int>, outline: Int, is_dashed: Bool }
 
 // The first cell, as it looks above its number.
 fn look_of(shapes: [Shape]) -> Look {
-  cell = shapes.first_where(shape => shape.tag == "rect" and shape.get("stroke") != "")
-    else panic("there's a cell")
+  cell = shapes.first_where(shape => shape.is_cell()) else panic("there's a cell")
   grays = grays_in(Box { ..cell.bounds(), height: 4 }, shapes)
   Look {
     fill: grays[0],
@@ -134,6 +127,6 @@ test "in gray, a number is clear in or below any kind of cell" {
 
 test "in gray, every number on a key's bars is clear" (level: Level, seed: u32) {
   for step in key.explain(maker.make(level, seed), people()).steps {
-    expect unclear_numbers(shapes_of_bars(step)) == []
+    expect unclear_numbers(bars_drawn(step)) == []
   }
 }

@@ -12,7 +12,7 @@ test "the page has the answer, every step and every bar's total" (
   paper: Paper,
 ) {
   answers = key.explain(maker.make(level, seed), people())
-  words = examples.words_of(draw(answers, "title", "footer", paper))
+  words = drawing.words_of(draw(answers, "title", "footer", paper))
   expect words.contains(answers.answer)
   for step in answers.steps {
     expect words.contains(step.heading) and words.contains(step.lines.join(" "))
@@ -43,7 +43,7 @@ test "each step has its own recap and bars, and nothing is written over" (
     recap = own.filter(shape => shape.get("font-style") == "italic").map(line => line.text)
     expect own[0].text == step.heading and recap.join(" ") == step.recap
 
-    cells = own.filter(shape => shape.get("stroke") == page.ink).map(cell => cell.bounds())
+    cells = own.filter(shape => shape.is_cell()).map(cell => cell.bounds())
     expect cells.size == step.bars.sum(bar => {
       bar.pieces.sum(piece => piece.amount.boxes + min(piece.amount.animals, 1))
     })
@@ -57,7 +57,7 @@ test "each step has its own recap and bars, and nothing is written over" (
 
   // The stripes of a box are defined, and the legend explains them if any are drawn.
   patterns = shapes.filter(shape => shape.tag == "pattern").map(shape => "url(#{shape.get("id")})")
-  stripes = placed.filter(shape => shape.get("fill").starts_with("url(#"))
+  stripes = placed.filter(shape => shape.is_stripes())
   expect stripes.all(shape => patterns.has(shape.get("fill")))
   expect stripes.any(shape => shape.number("y") < tops[0])
     == stripes.any(shape => shape.number("y") > tops[0])
@@ -137,8 +137,7 @@ test "the narrowest cells of a teacher's story can be seen, and their numbers ha
   svg = draw(key.explain(made, examples.widest_people()), "title", "footer", each(Paper.all))
   expect drawing.misplaced_text(svg) == []
 
-  cells =
-    drawing.shapes_of(svg).filter(shape => shape.tag == "rect" and shape.get("stroke") == page.ink)
+  cells = drawing.shapes_of(svg).filter(shape => shape.is_cell())
   expect cells.all(cell => cell.number("width") >= 4)
 }
 
@@ -147,7 +146,7 @@ test "an empty herd that's called 1 unit has no bar" {
   answers = key.explain(fitting.make(own, :easy, 1), people())
   svg = draw(answers, "title", "footer", each(Paper.all))
   expect drawing.misplaced_text(svg) == []
-  expect examples.words_of(svg)
+  expect drawing.words_of(svg)
     .contains("Amira at the end: 1 unit (no bar, since the herd is empty) Bashir at the end: 7 7")
 }
 
@@ -156,5 +155,5 @@ test "twelve cells of 1 beside a herd of 67 have one label" {
   named = people().with_names(own.names)
   svg = draw(key.explain(fitting.make(own, :hard, 1), named), "title", "footer", each(Paper.all))
   expect drawing.misplaced_text(svg) == []
-  expect examples.words_of(svg).contains("Omar before: 12 12 parts of 1 Zoë before: 60")
+  expect drawing.words_of(svg).contains("Omar before: 12 12 parts of 1 Zoë before: 60")
 }

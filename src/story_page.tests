@@ -13,7 +13,7 @@ test "the whole story is on one page, at its full size" (level: Level, seed: u32
   expect svg.contains("viewBox=\"{view}\"")
   expect drawing.misplaced_text(svg) == []
 
-  words = examples.words_of(svg)
+  words = drawing.words_of(svg)
   telling = wording.tell(puzzle, chosen)
   for sentence in [telling.opening, telling.question] + telling.events + telling.facts {
     expect words.contains(sentence)
@@ -27,7 +27,7 @@ test "a sketch says what its fraction is of" {
     facts: [:has(0, 1)],
   }
 
-  words = examples.words_of(draw(puzzle, people(), "footer", :a4))
+  words = drawing.words_of(draw(puzzle, people(), "footer", :a4))
   expect words.contains("1/2 of the original") and words.contains("2/3 of what remains and 2 more")
 }
 
@@ -139,7 +139,7 @@ test "the banner names each figure, and only the herders get a blank to fill in"
     expect figure_near(shapes, name.number("x"), name.number("y") - 30) == figure_of(hand, people())
   }
 
-  expect examples.words_of(svg).contains("each have at the start? Amira Bashir {wording.glossary}")
+  expect drawing.words_of(svg).contains("each have at the start? Amira Bashir {wording.glossary}")
 }
 
 // The top and the bottom of the working space, if there is one.
