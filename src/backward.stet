@@ -1,18 +1,14 @@
-// Solves a puzzle as a pupil would, by undoing one event at a time.
-//
-// A fraction of the original herd can't be undone with plain numbers, since that herd is the
-// unknown. So it's drawn as equal boxes, which are carried back to the start and measured there.
+// Solves a puzzle as a pupil would, by undoing one event at a time. If shares.stet has a share
+// drawn in boxes, they're carried back to the start and measured there.
 part proofs/backward
 
 import ./amount { Amount }
 import ./facts { Ending, Fact, Herders }
+import ./shares { Boxed, Scale, Taking, owner }
 import ./story { Count, Event, Fraction, Hand, Herds, Share, Stage, Transfer, max_hands }
 
 // More boxes than this would be too narrow to count on the page.
 pub const max_boxes = 24
-
-// The herder whose original herd may be drawn as boxes.
-pub const owner: Hand = 0
 
 // All that a pupil is told.
 pub data Puzzle { herders: Herders, events: List<Event>, facts: List<Fact> }
@@ -38,28 +34,6 @@ pub spec fn fits(puzzle: Puzzle, stages: [Stage]) -> Bool {
     and facts.all_true(puzzle.facts, puzzle.herders, stages[puzzle.events.size].herds)
 }
 
-// The owner's original herd, with `borrowed` more, is drawn as this many boxes. A puzzle that
-// needs no boxes has just one.
-pub data Scale { boxes: Count, borrowed: Size, boxed: Boxed }
-
-// Which of the visitors' shares of that herd are undone in boxes. One that's taken while the herd
-// is still untouched can be undone by counting parts instead, which may take fewer boxes.
-pub type Boxed = all_shares | later_shares
-
-// Whether a share is undone in boxes, and not by counting the parts that it left behind.
-pub fn Scale.measures(self, transfer: Transfer, herders: Herders, is_untouched: Bool) -> Bool {
-  @boxes > 1
-    and borrowed_in_original(transfer, herders) == @borrowed
-    and (@boxed == :all_shares or not is_untouched)
-}
-
-// If a visitor takes a share of the owner's original herd, returns the loan that it counts.
-fn borrowed_in_original(transfer: Transfer, herders: Herders) -> Size? {
-  :share(share) = transfer.portion else return none
-  is_boxed = share.basis == :original and transfer.from == owner and transfer.to >= herders
-  if is_boxed { share.borrowed } else { none }
-}
-
 // What's known of each herd at one stage. Only the herders' amounts mean anything.
 pub type Amounts = [Amount; max_hands]
 
@@ -80,34 +54,31 @@ spec fn describes(amounts: Amounts, stages: [Stage], at: Int, herders: Int, scal
 
 // Returns what a share took, given what it left. With the extra animals put back, what it left is
 // all the parts that weren't taken.
-fn taken_from(left: Amount, share: Share) -> Amount? {
+fn taken_by_parts(left: Amount, share: Share) -> Amount? {
   Fraction { numerator, denominator } = share.fraction
   extra = Amount { animals: share.extra }
   taken = try left.plus(extra).scaled(numerator, denominator - numerator)
   taken.plus(extra)
 }
 
-// Returns what a transfer moved, given the amounts after it.
-fn moved_by(
-  transfer: Transfer,
-  after: Amounts,
-  herders: Herders,
-  scale: Scale,
-  is_untouched: Bool,
-) -> Amount? {
+// Returns what a share of the herd that's drawn as boxes took.
+fn taken_in_boxes(scale: Scale, share: Share) -> Amount? {
+  Fraction { numerator, denominator } = share.fraction
+  taken = try Amount { boxes: scale.boxes }.scaled(numerator, denominator)
+  taken.plus(Amount { animals: share.extra })
+}
+
+// Returns what the transfer at `at` moved, given the amounts after it.
+fn moved_by(puzzle: Puzzle, at: Size, transfer: Transfer, after: Amounts, scale: Scale) -> Amount? {
+  herders = puzzle.herders
   if transfer.from >= herders { return none }
   match transfer.portion {
     :gift(count) => Amount { animals: count }
     :double(_) => if transfer.to < herders { after[transfer.to].scaled(1, 2) } else { none }
-    :share(share) if scale.measures(transfer, herders, is_untouched) => {
-      Fraction { numerator, denominator } = share.fraction
-      taken = try Amount { boxes: scale.boxes }.scaled(numerator, denominator)
-      taken.plus(Amount { animals: share.extra })
+    :share(share) => match try shares.method(puzzle.events, at, herders, scale) {
+      :by_parts => taken_by_parts(after[transfer.from], share)
+      :in_boxes => taken_in_boxes(scale, share)
     }
-    :share(share) if share.basis == :remaining or is_untouched => {
-      taken_from(after[transfer.from], share)
-    }
-    :share(_) => none
   }
 }
 
@@ -117,9 +88,11 @@ pub spec fn has_method(puzzle: Puzzle, at: Int, scale: Scale) -> Bool {
   0 <= at < puzzle.events.size
     and if puzzle.events[at] is :transfer(transfer) and transfer.portion is :share(share) {
       is_untouched = story.leaves_alone(puzzle.events[..at], transfer.from)
-      scale.measures(transfer, puzzle.herders, is_untouched)
-        or share.basis == :remaining
-        or is_untouched
+      is_in_boxes = scale.boxes > 1
+        and transfer.from == owner
+        and transfer.to >= puzzle.herders
+        and share.borrowed == scale.borrowed
+      share.basis == :remaining or is_untouched or is_in_boxes
     }
 }
 
@@ -144,8 +117,7 @@ fn undo(puzzle: Puzzle, at: Size, after: Amounts, scale: Scale) -> Amounts? {
     :borrow(loan) => before[loan.borrower].animals -= loan.count
     :repay(loan) => before[loan.borrower].animals += loan.count
     :transfer(transfer) => {
-      is_untouched = story.is_untouched(puzzle.events[..at], transfer.from)
-      moved = try moved_by(transfer, after, puzzle.herders, scale, is_untouched)
+      moved = try moved_by(puzzle, at, transfer, after, scale)
       before[transfer.from] = after[transfer.from].plus(moved)
       before[transfer.to] = after[transfer.to].minus(moved)
 
@@ -155,11 +127,7 @@ fn undo(puzzle: Puzzle, at: Size, after: Amounts, scale: Scale) -> Amounts? {
         }
       } by {
         if fits(puzzle, stages) and describes(after, stages, at + 1, puzzle.herders, scale) {
-          if is_untouched {
-            story.untouched_is_original(puzzle.events, stages, at, transfer.from)
-          }
-
-          moved_is_true(transfer, after, puzzle.herders, scale, is_untouched, moved, stages, at)
+          moved_is_true(puzzle, at, transfer, after, scale, moved, stages)
         }
       }
     }
@@ -231,42 +199,18 @@ pub fn solve(puzzle: Puzzle) -> Working? {
   }
 
   ending = try facts.deduce(puzzle.facts, puzzle.herders)
-  borrowed = borrowed_in_boxes(puzzle)
-  denominators = later_denominators(puzzle)
+  borrowed = shares.borrowed_in_boxes(puzzle.events, puzzle.herders)
+  later = shares.later(puzzle.events)
   for boxed in Boxed.all {
     for boxes in 1..=max_boxes {
-      if denominators.any(parts => boxes % parts != 0) { continue }
+      // Each later share has to be a whole number of boxes.
+      if later.any(taking => boxes % taking.share.fraction.denominator != 0) { continue }
       scale = Scale { boxes, borrowed, boxed }
       if solve_at_scale(puzzle, ending, scale) is some(working) { return working }
     }
   }
 
   none
-}
-
-// Each share of an original herd that has since changed has to be a whole number of boxes.
-fn later_denominators(puzzle: Puzzle) -> List<Count> {
-  var denominators = List<Count>()
-  for at, event in puzzle.events {
-    :transfer(Transfer { from, portion: :share(share), .. }) = event else continue
-    if share.basis == :original and not story.is_untouched(puzzle.events[..at], from) {
-      denominators.push(share.fraction.denominator)
-    }
-  }
-
-  denominators
-}
-
-// The loan that's drawn with the original herd. It's the last share's, since the first may be of an
-// untouched herd, which needs no boxes.
-fn borrowed_in_boxes(puzzle: Puzzle) -> Size {
-  var borrowed: Size = 0
-  for event in puzzle.events {
-    :transfer(transfer) = event else continue
-    borrowed = borrowed_in_original(transfer, puzzle.herders) else borrowed
-  }
-
-  borrowed
 }
 
 // What keeps a puzzle from being solved. `at` is a share of an original herd that has since
@@ -281,16 +225,10 @@ pub type Obstacle =
 
 // Says why `solve` finds nothing, for a puzzle whose facts settle the last of these stages.
 pub fn obstacle(puzzle: Puzzle, stages: [Stage]) -> Obstacle {
-  borrowed = borrowed_in_boxes(puzzle)
-  for at, event in puzzle.events {
-    :transfer(transfer) = event else continue
-    :share(share) = transfer.portion else continue
-    if share.basis == :remaining or story.is_untouched(puzzle.events[..at], transfer.from) {
-      continue
-    }
-
-    if transfer.from != owner { return :not_the_owners(at) }
-    if transfer.to < puzzle.herders { return :taken_by_herder(at) }
+  borrowed = shares.borrowed_in_boxes(puzzle.events, puzzle.herders)
+  for Taking { at, from, to, share } in shares.later(puzzle.events) {
+    if from != owner { return :not_the_owners(at) }
+    if to < puzzle.herders { return :taken_by_herder(at) }
     if share.borrowed != borrowed { return :other_loan(at) }
   }
 

@@ -6,6 +6,7 @@ import ./maker { smallest_herd }
 import ./plot { Level }
 import ./riddle { Riddle }
 import ./script { Refusal, Script, Tell, at_line }
+import ./shares
 import ./story { Event, Hand, Herds, Stage }
 
 pub fn make(script: Script, level: Level, seed: u32) -> Riddle {
@@ -274,9 +275,9 @@ fn unplayable(script: Script, level: Level) -> Refusal {
 
 // Says why the key can't undo the story from one of its playable starts.
 fn unworkable(script: Script, start: Herds) -> Refusal {
-  owner = script.names[backward.owner]
+  owner = script.names[shares.owner]
   late_share = "is a share of an original herd that has changed, and the key can only undo that"
-  with_herd = "with a herd of {start[backward.owner]} for {owner}"
+  with_herd = "with a herd of {start[shares.owner]} for {owner}"
   why: Text = match backward.obstacle(plain_puzzle(script, start), played(script, start)) {
     :not_the_owners(at) => "event {at + 1} {late_share} for the first herder, {owner}"
     :taken_by_herder(at) => "event {at + 1} {late_share} if a visitor takes it"

@@ -2,9 +2,10 @@
 part proofs/key
 
 import ./amount { Amount }
-import ./backward { Puzzle, Working, owner }
+import ./backward { Puzzle, Working }
 import ./cast { Cast }
 import ./riddle { Riddle }
+import ./shares { owner }
 import ./story { Fraction, Hand, Herds, Share, Stage, Transfer, max_hands }
 import ./wording
 
@@ -180,7 +181,6 @@ fn Step.undo_transfer(edit self, transfer: Transfer, riddle: Riddle, cast: Cast,
 
   herders = riddle.puzzle.herders
   scale = riddle.working.scale
-  is_untouched = story.is_untouched(riddle.puzzle.events[..at], transfer.from)
   giver = change(riddle, cast, at, transfer.from)
   receiver = change(riddle, cast, at, transfer.to)
   moved = in_boxes(giver.lost())
@@ -201,7 +201,7 @@ fn Step.undo_transfer(edit self, transfer: Transfer, riddle: Riddle, cast: Cast,
       )
       @put_back(giver)
     }
-    :share(share) if scale.measures(transfer, herders, is_untouched) => {
+    :share(share) if shares.method(riddle.puzzle.events, at, herders, scale) == :in_boxes => {
       taken = giver.lost().minus(Amount { animals: share.extra })
       @lines.push("Draw {original_herd(riddle, cast)} as {scale.boxes} equal boxes.")
       @lines.push(

@@ -33,7 +33,9 @@ fn attempt(outline: Outline, level: Level, edit rng: Rng) -> Riddle? {
   told = choose_facts(stages[events.size].herds, herders, level, edit rng)
   made = try Riddle.of(Puzzle { herders, events, facts: told }, stages[0].herds)
 
-  // Taking the other riddles too would change what some seeds give, and so a printed page's key.
+  // A riddle is passed over if it only works out with a visitor's share of the untouched herd
+  // undone by parts, and later shares in boxes, like the 41 camels. Taking those would change what
+  // some seeds give, and a teacher could no longer make a printed page's key again.
   if made.working.scale.boxed == :all_shares { made } else { none }
 }
 

@@ -1,7 +1,7 @@
 // Chains events into a story. It knows nothing of herd sizes, which the maker searches for later.
 import random { Rng }
-import ./backward { owner }
 import ./facts { Herders }
+import ./shares { owner }
 import ./story { Basis, Count, Event, Fraction, Hand, Loan, Portion, Share, Transfer, max_hands }
 
 pub table Level | largest_herd: Int | largest_denominator: Count | largest_extra: Size {

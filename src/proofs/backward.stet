@@ -3,26 +3,28 @@ part of backward
 
 // What `moved_by` returns stands for the animals that really moved.
 proof fn moved_is_true(
+  puzzle: Puzzle,
+  at: Size,
   transfer: Transfer,
   after: Amounts,
-  herders: Herders,
   scale: Scale,
-  is_untouched: Bool,
   moved: Amount,
   stages: [Stage],
-  at: Int,
 ) {
-  require 0 <= at, describes(after, stages, at + 1, herders, scale)
+  require at < puzzle.events.size, puzzle.events[at] == :transfer(transfer)
+  require story.is_history(puzzle.events, stages)
+  require describes(after, stages, at + 1, puzzle.herders, scale)
+  require moved_by(puzzle, at, transfer, after, scale) == moved
 
   spec (start, earlier, later) = (stages[0].herds, stages[at], stages[at + 1])
   spec from = transfer.from
   spec count = earlier.herds[from] - later.herds[from]
 
-  require story.follows(start, earlier, :transfer(transfer), later)
-  require not is_untouched or earlier.herds[from] == start[from] + earlier.owed[from]
-  require moved_by(transfer, after, herders, scale, is_untouched) == moved
-
   claim stands_for(moved, count, scale, start)
+
+  if story.leaves_alone(puzzle.events[..at], from) {
+    story.untouched_is_original(puzzle.events, stages, at, from)
+  }
 
   whole = start[owner] + scale.borrowed
   match transfer.portion {
@@ -30,7 +32,8 @@ proof fn moved_is_true(
     :share(share) => {
       Fraction { numerator, denominator } = share.fraction
       extra = Amount { animals: share.extra }
-      (known, known_count, parts) = if scale.measures(transfer, herders, is_untouched) {
+      method = shares.method(puzzle.events, at, puzzle.herders, scale)
+      (known, known_count, parts) = if method == :in_boxes {
         (Amount { boxes: scale.boxes }, whole, denominator)
       } else {
         (after[from].plus(extra), later.herds[from] + share.extra, denominator - numerator)
