@@ -4,7 +4,7 @@ part proofs/backward
 
 import ./amount { Amount }
 import ./facts { Ending, Fact, Herders }
-import ./shares { Boxed, Scale, Taking, owner }
+import ./shares { Boxed, Scale, owner }
 import ./story { Count, Event, Fraction, Hand, Herds, Share, Stage, Transfer, max_hands }
 
 // More boxes than this would be too narrow to count on the page.
@@ -153,10 +153,17 @@ pub spec fn solves(working: Working, puzzle: Puzzle) -> Bool {
   }
 }
 
-fn solve_at_scale(puzzle: Puzzle, ending: Ending, scale: Scale) -> Working? {
+// Undoes every event, and returns the amounts at each stage, from the start to the end.
+pub fn carry_back(puzzle: Puzzle, ending: Ending, scale: Scale) -> List<Amounts>? {
   proved require facts.settles(ending, puzzle.facts, puzzle.herders)
-  claim if result is some(working) {
-    solves(working, puzzle) and has_methods(puzzle, working.scale)
+  claim if result is some(amounts) {
+    amounts.size == puzzle.events.size + 1 and has_methods(puzzle, scale)
+  }
+
+  claim every stages: List<Stage> {
+    if result is some(amounts) and fits(puzzle, stages) {
+      every at in 0..stages.size { describes(amounts[at], stages, at, puzzle.herders, scale) }
+    }
   }
 
   var last = [Amount {}; max_hands]
@@ -174,6 +181,17 @@ fn solve_at_scale(puzzle: Puzzle, ending: Ending, scale: Scale) -> Working? {
 
     amounts[at] = try undo(puzzle, at, amounts[at + 1], scale)
   }
+
+  amounts
+}
+
+fn solve_at_scale(puzzle: Puzzle, ending: Ending, scale: Scale) -> Working? {
+  proved require facts.settles(ending, puzzle.facts, puzzle.herders)
+  claim if result is some(working) {
+    solves(working, puzzle) and has_methods(puzzle, working.scale)
+  }
+
+  amounts = try carry_back(puzzle, ending, scale)
 
   // The original herd is now known in two ways, and the boxes that only one has hold its animals.
   original = amounts[0][owner]
@@ -211,44 +229,4 @@ pub fn solve(puzzle: Puzzle) -> Working? {
   }
 
   none
-}
-
-// What keeps a puzzle from being solved. `at` is a share of an original herd that has since
-// changed.
-pub type Obstacle =
-  | not_the_owners(at: Size)
-  | taken_by_herder(at: Size)
-  | other_loan(at: Size)
-  | many_starts
-  | too_many_boxes(Count)
-  | no_whole_bars
-
-// Says why `solve` finds nothing, for a puzzle whose facts settle the last of these stages.
-pub fn obstacle(puzzle: Puzzle, stages: [Stage]) -> Obstacle {
-  borrowed = shares.borrowed_in_boxes(puzzle.events, puzzle.herders)
-  for Taking { at, from, to, share } in shares.later(puzzle.events) {
-    if from != owner { return :not_the_owners(at) }
-    if to < puzzle.herders { return :taken_by_herder(at) }
-    if share.borrowed != borrowed { return :other_loan(at) }
-  }
-
-  // This tries every way to draw the herd as whole boxes, however many that takes.
-  whole = stages[0].herds[owner] + borrowed
-  for boxes in 2..=whole {
-    if whole % boxes != 0 { continue }
-    for boxed in Boxed.all {
-      original = carried_back(puzzle, stages, Scale { boxes, borrowed, boxed }) else continue
-      return if original.boxes == boxes { :many_starts } else { :too_many_boxes(boxes) }
-    }
-  }
-
-  :no_whole_bars
-}
-
-// The owner's original herd, as undoing every event finds it.
-fn carried_back(puzzle: Puzzle, stages: [Stage], scale: Scale) -> Amount? {
-  var amounts = [Amount {}; max_hands]
-  for hand, herd in stages[puzzle.events.size].herds { amounts[hand].animals = herd }
-  for at in reverse 0..puzzle.events.size { amounts = try undo(puzzle, at, amounts, scale) }
-  amounts[owner]
 }

@@ -8,6 +8,7 @@ import ./riddle { Riddle }
 import ./script { Refusal, Script, Tell, at_line }
 import ./shares
 import ./story { Event, Hand, Herds, Stage }
+import ./unworkable
 
 pub fn make(script: Script, level: Level, seed: u32) -> Riddle {
   // The riddle has the teacher's herders and events, and any start that's given is the answer.
@@ -41,10 +42,10 @@ pub fn make(script: Script, level: Level, seed: u32) -> Riddle {
   }
 
   playable = playable_starts(script, level)
-  if playable.is_empty() { fail unplayable(script, level) }
+  if playable.is_empty() { fail refuse_unplayable(script, level) }
 
   var starts = playable.filter(start => can_be_undone(script, start))
-  if starts.is_empty() { fail unworkable(script, playable[0]) }
+  if starts.is_empty() { fail refuse_unworkable(script, playable[0]) }
 
   // Every seed has the same order, so consecutive seeds give each start before any repeats.
   var order = random.new(0)
@@ -106,12 +107,9 @@ fn puzzle(script: Script, take told: List<Fact>) -> Puzzle {
   Puzzle { herders: script.herder_count(), events: script.events, facts: told }
 }
 
-fn played(script: Script, start: Herds) -> List<Stage> {
-  story.play(script.events, start) else panic("the start is playable")
-}
-
 fn final_herds(script: Script, start: Herds) -> Herds {
-  played(script, start)[script.events.size].herds
+  stages = story.play(script.events, start) else panic("the start is playable")
+  stages[script.events.size].herds
 }
 
 // The key works back from the final herds, so it doesn't matter which facts give them.
@@ -254,7 +252,7 @@ fn moves_nothing(event: Event, before: Stage, after: Stage) -> Bool {
 }
 
 // Says why no start is playable. If they're all given, one line is to blame.
-fn unplayable(script: Script, level: Level) -> Refusal {
+fn refuse_unplayable(script: Script, level: Level) -> Refusal {
   var start = [0; story.max_hands]
   for hand, herder in script.herders {
     start[hand] = herder.start
@@ -274,11 +272,11 @@ fn unplayable(script: Script, level: Level) -> Refusal {
 }
 
 // Says why the key can't undo the story from one of its playable starts.
-fn unworkable(script: Script, start: Herds) -> Refusal {
+fn refuse_unworkable(script: Script, start: Herds) -> Refusal {
   owner = script.names[shares.owner]
   late_share = "is a share of an original herd that has changed, and the key can only undo that"
   with_herd = "with a herd of {start[shares.owner]} for {owner}"
-  why: Text = match backward.obstacle(plain_puzzle(script, start), played(script, start)) {
+  why: Text = match unworkable.why(plain_puzzle(script, start), start[shares.owner]) {
     :not_the_owners(at) => "event {at + 1} {late_share} for the first herder, {owner}"
     :taken_by_herder(at) => "event {at + 1} {late_share} if a visitor takes it"
     :other_loan(at) =>
