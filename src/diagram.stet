@@ -4,6 +4,7 @@ import ./key { Bar, Fate, Step }
 import ./page { Font, Page }
 import ./pictures
 import ./story { Hand }
+import ./sums
 
 pub const width = 330
 const fewest_across = 15  // Keeps a herd of one from filling the width.
@@ -104,7 +105,7 @@ fn group_of(spots: [Spot], parts: Int, each_holds: Str) -> Group {
 fn equal_groups(bar: Bar, spots: [Spot]) -> List<Group> {
   part = bar.pieces[0].amount
   if bar.pieces.size > 1 and bar.pieces.all(piece => piece.amount == part) {
-    return [group_of(spots, bar.pieces.size, key.term(part))]
+    return [group_of(spots, bar.pieces.size, sums.term(part))]
   }
 
   spots

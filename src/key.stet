@@ -7,6 +7,7 @@ import ./cast { Cast }
 import ./riddle { Riddle }
 import ./shares { owner }
 import ./story { Fraction, Hand, Herds, Share, Stage, Transfer, max_hands }
+import ./sums { addition, in_boxes, in_units, subtraction, term }
 import ./wording
 
 // What undoing an event does with a piece of a herd.
@@ -27,7 +28,7 @@ pub data Step {
 }
 
 pub fn Step.in_words(self, amount: Amount) -> Text {
-  if @is_in_units { units(amount) } else { in_boxes(amount) }
+  if @is_in_units { in_units(amount) } else { in_boxes(amount) }
 }
 
 spec fn worth(amount: Amount, box_size: Int) -> Int { amount.boxes * box_size + amount.animals }
@@ -74,35 +75,6 @@ pub fn Bar.total(self) -> Amount {
   }
 
   total
-}
-
-// As in "7", "1 box" and "3 boxes + 7".
-fn in_boxes(amount: Amount) -> Text { written(amount, "box", "boxes") }
-
-fn written(amount: Amount, one: Str, many: Str) -> Text {
-  if amount.boxes == 0 { return "{amount.animals}" }
-  boxes = amount.boxes.with_noun(one, many)
-  if amount.animals == 0 { boxes } else { "{boxes} + {amount.animals}" }
-}
-
-// An amount as one term of a sum.
-pub fn term(amount: Amount) -> Text {
-  if amount.boxes != 0 and amount.animals != 0 { "({in_boxes(amount)})" } else { in_boxes(amount) }
-}
-
-// Leaves out a result that would only repeat the sum, as in "3 boxes + 7".
-fn addition(left: Amount, right: Amount) -> Text {
-  sum = in_boxes(left.plus(right))
-  is_written_so = left.animals == 0 and right.boxes == 0 or left.boxes == 0 and right.animals == 0
-  if is_written_so and left.plus(right).boxes > 0 {
-    sum
-  } else {
-    "{term(left)} + {term(right)} = {sum}"
-  }
-}
-
-fn subtraction(left: Amount, right: Amount) -> Text {
-  "{term(left)} − {term(right)} = {in_boxes(left.minus(right))}"
 }
 
 // One herder's herd on both sides of an event.
@@ -306,41 +278,34 @@ fn finding_the_end(riddle: Riddle, cast: Cast) -> Step {
     is_in_units: true,
   }
 
-  var in_units = List<Text>(), in_animals = List<Text>()
+  var others = List<Text>(), in_animals = List<Text>()
   for hand, bar in ending.bars {
     name = cast.name(hand)
     amount = if is_told { Amount { animals: ending.herd(hand) } } else { bar }
     step.bars.push(Bar { hand, label: "{name} at the end", pieces: [Piece { amount }] })
     in_animals.push("{name} has {ending.herd(hand)}")
-    if hand != ending.yardstick { in_units.push("{name} has {units(bar)}") }
+    if hand != ending.yardstick { others.push("{name} has {in_units(bar)}") }
   }
 
   if is_told { return step }
 
   yardstick = cast.name(ending.yardstick)
-  step.lines.push("Call {yardstick}'s herd 1 unit. {wording.listed(in_units)}.")
+  step.lines.push("Call {yardstick}'s herd 1 unit. {wording.listed(others)}.")
   counted: Text = if ending.measure is :has(who, _) {
     "{cast.name(who)} has"
   } else {
     "Together they have"
   }
 
-  step.lines.push("{counted} {units(ending.measured)}, which is {ending.count}.")
+  step.lines.push("{counted} {in_units(ending.measured)}, which is {ending.count}.")
   if ending.measured != (Amount { boxes: 1 }) {
-    step.lines.push("So 1 unit is {solved(ending.measured, ending.count)} = {ending.box_size}.")
+    step.lines.push(
+      "So 1 unit is {sums.solved(ending.measured, ending.count)} = {ending.box_size}."
+    )
   }
 
   step.lines.push("At the end, {wording.listed(in_animals)}.")
   step
-}
-
-fn units(amount: Amount) -> Text { written(amount, "unit", "units") }
-
-// The sum that gives one box, if `amount` is `count` animals.
-fn solved(amount: Amount, count: Int) -> Text {
-  if amount.animals == 0 { return "{count} ÷ {amount.boxes}" }
-  difference = "{count} − {amount.animals}"
-  if amount.boxes == 1 { difference } else { "({difference}) ÷ {amount.boxes}" }
 }
 
 // Explains how the two pictures of the original herd give the size of a box.
