@@ -2,8 +2,9 @@
 import ./backward { Puzzle }
 import ./cast { Animal, Cast }
 import ./facts { Fact }
+import ./riddle { Riddle }
 import ./script { Script }
-import ./story { Basis, Count, Event, Fraction, Hand, Loan, Share, Transfer }
+import ./story { Basis, Count, Event, Fraction, Hand, Herds, Loan, Share, Transfer }
 
 pub fn share(
   from: Hand,
@@ -33,6 +34,11 @@ pub fn double(from: Hand, to: Hand, borrowed: Size = 0) -> Event {
 
 pub fn borrow(borrower: Hand, count: Count) -> Event { :borrow(Loan { borrower, count }) }
 pub fn repay(borrower: Hand, count: Count) -> Event { :repay(Loan { borrower, count }) }
+
+// A riddle with a herder for each final fact.
+pub fn riddle_of(events: List<Event>, told: List<Fact>, start: Herds) -> Riddle {
+  Riddle.of(Puzzle { herders: told.size, events, facts: told }, start) else panic("it's a riddle")
+}
 
 // A story file that has a line for each part between bars.
 pub fn parsed(lines: Str) -> Script { script.parse(lines.replace("|", "\n")) }

@@ -4,9 +4,10 @@ part proofs/key
 import ./amount { Amount }
 import ./backward { Puzzle, Working }
 import ./cast { Cast }
+import ./check_table
 import ./riddle { Riddle }
 import ./shares { owner }
-import ./story { Fraction, Hand, Herds, Share, Stage, Transfer, max_hands }
+import ./story { Fraction, Hand, Share, Transfer }
 import ./sums { addition, in_boxes, in_units, subtraction, term }
 import ./wording
 
@@ -357,7 +358,7 @@ pub fn explain(riddle: Riddle, cast: Cast) -> Key {
       and bars_undo(step.bars, step.box_size, riddle, at)
   }
 
-  claim result.check == check_table(riddle, cast)
+  claim result.check == check_table.of(riddle, cast)
 
   var steps: List<Step> = [finding_the_end(riddle, cast)]
   for at in reverse 0..riddle.puzzle.events.size { steps.push(undoing(riddle, cast, at)) }
@@ -367,72 +368,9 @@ pub fn explain(riddle: Riddle, cast: Cast) -> Key {
     "{cast.name(herder)} had {cast.count(riddle.start()[herder])}"
   })
 
-  Key { steps, answer: "At the start, {wording.listed(herds)}.", check: check_table(riddle, cast) }
-}
-
-// Whether a row has each person's true herd, then any animals that are on loan, and ends with the
-// number that the story began with.
-spec fn row_is_true(row: [Text], stage: Stage, hands: Int, start: Herds) -> Bool {
-  0 <= hands <= max_hands
-    and hands + 2 <= row.size <= hands + 3
-    and (every hand in 0..hands { row[hand + 1] == "{stage.herds[hand]}" })
-    and (row.size == hands + 2 or row[hands + 1] == "{stage.owed.sum()}")
-    and row[row.size - 1] == "{start.sum()}"
-}
-
-// The last column is added up afresh in each row, so that a reader sees that it never changes.
-fn check_table(riddle: Riddle, cast: Cast) -> List<List<Text>> {
-  claim result.size == riddle.stages.size + 1
-  claim every hand in 0..riddle.puzzle.hands() { result[0][hand + 1] == cast.names[hand] }
-  claim every at, stage in riddle.stages {
-    row_is_true(result[at + 1], stage, riddle.puzzle.hands(), riddle.start())
+  Key {
+    steps,
+    answer: "At the start, {wording.listed(herds)}.",
+    check: check_table.of(riddle, cast),
   }
-
-  hands = riddle.puzzle.hands()
-  has_loan = riddle.puzzle.events.any(event => event is :borrow(_))
-
-  var headings: List<Text> = ["After"]
-  headings.extend(cast.names[..hands])
-  headings.append(if has_loan { ["On loan", "All but loans"] } else { ["In all"] })
-
-  var rows: List<List<Text>> = [headings]
-  for at, stage in riddle.stages {
-    invariant rows.size == at + 1
-
-    // Below the headings, each stage so far has its row.
-    invariant every done in 0..at {
-      row_is_true(rows[done + 1], riddle.stages[done], hands, riddle.start())
-    }
-
-    var row: List<Text> = [if at == 0 { "the start" } else { "event {at}" }]
-    for herd in stage.herds[..hands] { row.push("{herd}") }
-    if has_loan { row.push("{stage.owed.sum()}") }
-    row.push("{stage.herds.sum() - stage.owed.sum()}")
-    rows.push(row)
-  }
-
-  rows
-}
-
-pub const check_heading: Str = "Check by playing the story forward"
-
-pub fn Key.plain_text(self) -> Text {
-  var text = "{@answer}\n"
-  for step in @steps {
-    text.add("\n{step.heading}{if step.recap.is_empty() { "" } else { ": {step.recap}" }}\n")
-    for line in step.lines { text.add("  {line}\n") }
-  }
-
-  text.add("\n{check_heading}\n")
-  for row in @check {
-    text.add("  {row[0].pad_end(9)}")
-    for column in 1..row.size { text.add(row[column].pad_start(@column_width(column) + 2)) }
-    text.add("\n")
-  }
-
-  text
-}
-
-fn Key.column_width(self, column: Size) -> Int {
-  @check.map(row => row[column].char_count()).max() else panic("the table has headings")
 }

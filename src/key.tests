@@ -1,16 +1,12 @@
-import ./examples { double, gift, people, share }
+import ./examples { double, gift, people, riddle_of, share }
 import ./facts { Comparison, Fact }
 import ./maker
 import ./plot { Level }
-import ./story { Event, Herds }
-
-fn example(events: List<Event>, told: List<Fact>, start: Herds) -> Riddle {
-  Riddle.of(Puzzle { herders: told.size, events, facts: told }, start) else panic("it's a riddle")
-}
+import ./story { Event }
 
 test "a share of what remains is undone by counting parts" {
   events: List<Event> = [gift(1, 0, 3), share(0, 1, (1, 3), :remaining, extra: 2)]
-  riddle = example(events, [:has(0, 10), :has(1, 20)], [15, 15, 0, 0, 0, 0])
+  riddle = riddle_of(events, [:has(0, 10), :has(1, 20)], [15, 15, 0, 0, 0, 0])
   step = undoing(riddle, people(), 1)
   expect step.lines == [
     "Put back the extra 2: 10 + 2 = 12.",
@@ -25,7 +21,7 @@ test "a share of what remains is undone by counting parts" {
 }
 
 test "a doubling is undone by halving" {
-  riddle = example([double(0, 1)], [:has(0, 5), :has(1, 14)], [12, 7, 0, 0, 0, 0])
+  riddle = riddle_of([double(0, 1)], [:has(0, 5), :has(1, 14)], [12, 7, 0, 0, 0, 0])
   expect undoing(riddle, people(), 0).lines == [
     "The gift is half of Bashir's herd: 14 ÷ 2 = 7.",
     "Amira had 5 + 7 = 12.",
@@ -34,7 +30,7 @@ test "a doubling is undone by halving" {
 }
 
 test "a share of the original herd is undone in boxes" {
-  riddle = example(examples.seventeen_camels(), [:has(0, 0)], [17, 0, 0, 0, 0, 0])
+  riddle = riddle_of(examples.seventeen_camels(), [:has(0, 0)], [17, 0, 0, 0, 0, 0])
   expect undoing(riddle, people(), 2).lines == [
     "Draw Amira's original herd, counting the borrowed camel, as 18 equal boxes.",
     "Chen took one third, which is 6 boxes.",
@@ -44,7 +40,7 @@ test "a share of the original herd is undone in boxes" {
 
 test "the extra animals are added to a share that's undone in boxes" {
   events: List<Event> = [gift(0, 1, 6), share(0, 2, (1, 3), :original, extra: 4)]
-  step = undoing(example(events, [:has(0, 6)], [24, 0, 0, 0, 0, 0]), people(), 1)
+  step = undoing(riddle_of(events, [:has(0, 6)], [24, 0, 0, 0, 0, 0]), people(), 1)
   expect step.recap == "Chen takes one third of Amira's original herd, and then 4 more from Amira."
   expect step.lines == [
     "Draw Amira's original herd as 3 equal boxes.",
@@ -70,7 +66,7 @@ test "every herd that an event changes gets a bar of its size before the event" 
 }
 
 test "final herds that are simply told are each drawn, with nothing to work out" {
-  riddle = example([double(0, 1)], [:has(0, 5), :has(1, 14)], [12, 7, 0, 0, 0, 0])
+  riddle = riddle_of([double(0, 1)], [:has(0, 5), :has(1, 14)], [12, 7, 0, 0, 0, 0])
   step = finding_the_end(riddle, people())
   expect step.lines == []
   expect step.bars.map(bar => "{bar.label}: {step.in_words(bar.total())}")
@@ -91,7 +87,7 @@ test "a total that's listed beside every herd is quoted, and leaves nothing to w
 }
 
 test "an empty herd is worked out from the total like any other" {
-  riddle = example([gift(0, 1, 12)], [:has(1, 19), :together(19)], [12, 7, 0, 0, 0, 0])
+  riddle = riddle_of([gift(0, 1, 12)], [:has(1, 19), :together(19)], [12, 7, 0, 0, 0, 0])
   expect finding_the_end(riddle, people()).lines == [
     "Call Amira's herd 1 unit. Bashir has 19.",
     "Together they have 1 unit + 19, which is 19.",
@@ -102,7 +98,7 @@ test "an empty herd is worked out from the total like any other" {
 
 test "the final herds are worked out in units" {
   told: List<Fact> = [:compared(Comparison { who: 1, other: 0, more: 9 }), :together(19)]
-  expect finding_the_end(example([double(0, 1)], told, [12, 7, 0, 0, 0, 0]), people()).lines == [
+  expect finding_the_end(riddle_of([double(0, 1)], told, [12, 7, 0, 0, 0, 0]), people()).lines == [
     "Call Amira's herd 1 unit. Bashir has 1 unit + 9.",
     "Together they have 2 units + 9, which is 19.",
     "So 1 unit is (19 − 9) ÷ 2 = 5.",
@@ -111,7 +107,7 @@ test "the final herds are worked out in units" {
 }
 
 test "the key to the 17 camels" {
-  key = explain(example(examples.seventeen_camels(), [:has(0, 0)], [17, 0, 0, 0, 0, 0]), people())
+  key = explain(riddle_of(examples.seventeen_camels(), [:has(0, 0)], [17, 0, 0, 0, 0, 0]), people())
   expect key.answer == "At the start, Amira had 17 camels."
   expect key.steps.map(step => step.heading).join(", ")
     == "Start from the end, Undo event 5, "
@@ -124,44 +120,6 @@ test "the key to the 17 camels" {
   ]
   expect key.check[0] == ["After", "Amira", "Bashir", "Chen", "Dalia", "On loan", "All but loans"]
   expect key.check[5] == ["event 4", "1", "9", "6", "2", "1", "17"]
-}
-
-test "the key as plain text" {
-  events: List<Event> = [gift(0, 2, 3), double(0, 1)]
-  riddle = example(events, [:has(0, 5), :has(1, 14)], [15, 7, 0, 0, 0, 0])
-  expect explain(riddle, people()).plain_text() == """
-    At the start, Amira had 15 camels and Bashir had 7 camels.
-
-    Start from the end: Amira has 5 camels. Bashir has 14 camels.
-
-    Undo event 2: Amira gives Bashir as many camels as Bashir already has, doubling Bashir's herd.
-      The gift is half of Bashir's herd: 14 ÷ 2 = 7.
-      Amira had 5 + 7 = 12.
-      Bashir had 14 − 7 = 7.
-
-    Undo event 1: Amira gives Chen 3 camels.
-      Amira had 12 + 3 = 15.
-
-    Check by playing the story forward
-      After      Amira  Bashir  Chen  In all
-      the start     15       7     0      22
-      event 1       12       7     3      22
-      event 2        5      14     3      22
-
-    """
-}
-
-test "the plain table lines up under an accented name, and under one shorter than its herd" {
-  events: List<Event> = [gift(0, 2, 60), gift(1, 2, 60)]
-  riddle = example(events, [:has(0, 5), :has(1, 1)], [65, 61, 0, 0, 0, 0])
-  named = Cast { animal: :goat, names: ["Zoë", "Élodie", "Al", "Bo", "Cy", "Di"] }
-  expect explain(riddle, named).plain_text().ends_with("""
-      After      Zoë  Élodie   Al  In all
-      the start   65      61    0     126
-      event 1      5      61   60     126
-      event 2      5       1  120     126
-
-    """)
 }
 
 // The claims are about a bar's pieces, and this is about the words and the total above it.

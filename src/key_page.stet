@@ -1,4 +1,5 @@
 // The teacher's page: the answer, each step beside its bars, and a table to check it by.
+import ./check_table
 import ./diagram
 import ./key { Key, Step }
 import ./page { Box, Font, Page, Paper, content_width, margin }
@@ -58,7 +59,7 @@ fn draw_step(edit sheet: Page, step: Step) {
 fn draw_check(edit sheet: Page, rows: [List<Text>]) {
   sheet.line(margin, page.right, sheet.y)
   sheet.y += 5
-  sheet.paragraph(margin, content_width, key.check_heading, heading)
+  sheet.paragraph(margin, content_width, check_table.heading, heading)
 
   headings = rows.first() else return
   first = margin + 30 + column_width

@@ -7,6 +7,7 @@ import ./cast { Animal }
 import ./fitting
 import ./key
 import ./key_page
+import ./key_text
 import ./maker
 import ./page { Paper }
 import ./plot { Level }
@@ -99,7 +100,7 @@ fn run(options: Options) {
 
   explained = key.explain(riddle, people)
   answers: Text = if options.text {
-    "{explained.plain_text()}\n{label}\n"
+    "{key_text.write(explained)}\n{label}\n"
   } else {
     key_page.draw(explained, telling.title, label, options.paper)
   }
