@@ -37,7 +37,7 @@ fn cells(bar: Bar, step: Step) -> List<Cell> {
   var cells = List<Cell>(), from = 0
   for piece in bar.pieces {
     for _ in 0..piece.amount.boxes {
-      label: Text = if step.is_measured { "{step.box_size}" } else { unknown }
+      label: Text = if step.is_measured() { "{step.box_size}" } else { unknown }
       cells.push(Cell { from, to: from + step.box_size, fate: piece.fate, is_box: true, label })
       from += step.box_size
     }

@@ -1,9 +1,13 @@
 import ./amount { Amount }
 import ./drawing { Shape, bars_drawn }
 import ./examples { people }
-import ./key { Piece }
+import ./key { Kind, Piece }
 import ./maker
 import ./plot { Level }
+
+fn step_of(bars: List<Bar>, box_size: Int, kind: Kind = :undoing) -> Step {
+  Step { kind, heading: "", lines: [], bars, box_size }
+}
 
 test "a bar's cells are its boxes and its animals, end to end" {
   pieces: List<Piece> = [
@@ -11,7 +15,7 @@ test "a bar's cells are its boxes and its animals, end to end" {
     Piece { amount: Amount { boxes: 1 }, fate: :put_back },
   ]
   bar = Bar { hand: 0, label: "", pieces }
-  step = Step { heading: "", lines: [], bars: [bar], box_size: 5 }
+  step = step_of([bar], box_size: 5)
   expect cells(bar, step).map(cell => "{cell.from}-{cell.to} {cell.label} {cell.fate}")
     == ["0-5 ? stays", "5-10 ? stays", "10-13 3 stays", "13-18 ? put_back"]
 }
@@ -124,7 +128,7 @@ fn Seen.summary(self) -> Text {
 }
 
 test "bars are drawn to one scale, and each cell shows what it holds" {
-  is_measured = each(false, true)
+  kind = each(Kind.undoing, Kind.measuring)
   longer: List<Piece> = [
     Piece { amount: Amount { boxes: 2, animals: 3 } },
     Piece { amount: Amount { boxes: 1, animals: 12 }, fate: :put_back },
@@ -139,8 +143,8 @@ test "bars are drawn to one scale, and each cell shows what it holds" {
   ]
 
   // The longer bar has 33 animals, so each is 10 wide.
-  seen = read_bars(Step { heading: "", lines: [], bars, box_size: 6, is_measured })
-  box = if is_measured { "6" } else { "?" }
+  seen = read_bars(step_of(bars, 6, kind))
+  box = if kind == :measuring { "6" } else { "?" }
   expect seen.map(bar => bar.caption) == ["Amira: 3 boxes + 15", "Bashir: 7"]
   expect seen[0].cells.map(cell => cell.summary()) == [
     "0-60 {box} stays box",
@@ -156,7 +160,7 @@ test "bars are drawn to one scale, and each cell shows what it holds" {
 test "a number that's too wide for its cell goes below it, clear of its neighbor" {
   pieces = [1, 1, 45].map(animals => Piece { amount: Amount { animals } })
   bars: List<Bar> = [Bar { hand: 0, label: "Amira", pieces }, Bar { hand: 1, label: "", pieces }]
-  step = Step { heading: "", lines: [], bars, box_size: 1 }
+  step = step_of(bars, box_size: 1)
   texts = bars_drawn(step).filter(shape => shape.tag == "text")
   [_, first, second, inside, next_caption, ..] = texts else panic("each cell has a number")
   expect [inside.text, first.text, second.text] == ["45", "1", "1"]
@@ -176,7 +180,7 @@ test "equal cells have one label where a number would otherwise leave its cell" 
   longer = Bar { hand: 1, label: "", pieces: [Piece { amount: Amount { animals: 72 } }] }
   for (amounts, words) in cases {
     bar = Bar { hand: 0, label: "", pieces: amounts.map(amount => Piece { amount }) }
-    step = Step { heading: "", lines: [], bars: [bar, longer], box_size: 1 }
+    step = step_of([bar, longer], box_size: 1)
     shapes = bars_drawn(step)
     numbers = shapes.filter(shape => shape.get("text-anchor") == "middle").map(shape => shape.text)
     expect numbers.join("|") == "{words}|72"
@@ -185,7 +189,7 @@ test "equal cells have one label where a number would otherwise leave its cell" 
 
 test "an empty herd has no cells, and says so" {
   bar = Bar { hand: 0, label: "Amira", pieces: [Piece { amount: Amount {} }] }
-  step = Step { heading: "", lines: [], bars: [bar], box_size: 1 }
+  step = step_of([bar], box_size: 1)
   expect bars_drawn(step).map(shape => shape.text)
     == ["Amira: 0", "(no bar, since the herd is empty)"]
 }
@@ -212,7 +216,7 @@ fn expect_true_bars(step: Step) {
         expect cell.fate == piece.fate and cell.is_striped == (index < piece.amount.boxes)
 
         // Only a box that has no number yet, and is too narrow for any mark, may be left blank.
-        shown: Text = if cell.is_striped and not step.is_measured { "?" } else { "{holds}" }
+        shown: Text = if cell.is_striped and step.kind == :undoing { "?" } else { "{holds}" }
         may_be_blank = shown == "?" and cell.right - cell.left < 8
         expect cell.number == shown or (may_be_blank and cell.number == "")
         next += 1
@@ -232,12 +236,12 @@ test "every bar of a key is drawn as its pieces say" (level: Level, seed: u32) {
 }
 
 // Draws a bar beside a longer one of each size, up to the largest herd with a loan.
-fn expect_true_at_any_scale(amounts: [Amount], is_measured: Bool) {
+fn expect_true_at_any_scale(amounts: [Amount], kind: Kind) {
   bar = Bar { hand: 0, label: "Amira", pieces: amounts.map(amount => Piece { amount }) }
   box_size = each(1, 2)
   for animals in 40..=74 {
     longer = Bar { hand: 1, label: "Bashir", pieces: [Piece { amount: Amount { animals } }] }
-    step = Step { heading: "", lines: [], bars: [bar, longer], box_size, is_measured }
+    step = step_of([bar, longer], box_size, kind)
     if length(bar, step) > animals { continue }
     expect_true_bars(step)
 
@@ -249,20 +253,17 @@ fn expect_true_at_any_scale(amounts: [Amount], is_measured: Bool) {
 
 test "at any scale, each of a share's equal parts has its number" {
   part = Amount { boxes: each(0, 1, 2), animals: each(1, 2) }
-  expect_true_at_any_scale(List.filled(each(2..=12), part), is_measured: false)
+  expect_true_at_any_scale(List.filled(each(2..=12), part), :undoing)
 }
 
 test "at any scale, what stays and what's moved each have their number" {
   stays = Amount { boxes: each(0, 1, 3), animals: each(1, 2, 39, 70) }
   moved = each(Amount { animals: 1 }, Amount { animals: 2 }, Amount { boxes: 1 })
-  expect_true_at_any_scale([stays, moved], is_measured: false)
+  expect_true_at_any_scale([stays, moved], :undoing)
 }
 
 test "at any scale, each unit has its number" {
-  expect_true_at_any_scale(
-    [Amount { boxes: each(1..=4), animals: each(0, 1, 2, 50) }],
-    is_measured: true,
-  )
+  expect_true_at_any_scale([Amount { boxes: each(1..=4), animals: each(0, 1, 2, 50) }], :measuring)
 }
 
 test "the legend explains the stripes only if there are boxes" {
@@ -275,7 +276,7 @@ test "the legend explains the stripes only if there are boxes" {
 
 test "the legend has a sample of a box of each fate, with the bars' own stripes" {
   pieces: List<Piece> = [Piece { amount: Amount { boxes: 1 }, fate: each(Fate.all) }]
-  step = Step { heading: "", lines: [], bars: [Bar { hand: 0, label: "", pieces }], box_size: 1 }
+  step = step_of([Bar { hand: 0, label: "", pieces }], box_size: 1)
   [box] =
     drawing.sections(bars_drawn(step), shape => shape.is_cell()) else panic("there's one cell")
   legend = legend_drawn(true)

@@ -23,7 +23,7 @@ fn one_cell(hand: Int, fate: Fate, is_box: Bool, size: Int) -> List<Shape> {
     Bar { hand, label: "", pieces: [Piece { amount, fate }] },
     Bar { hand, label: "", pieces: [Piece { amount: largest }] },
   ]
-  bars_drawn(Step { heading: "", lines: [], bars, box_size: size, is_measured: true })
+  bars_drawn(Step { kind: :measuring, heading: "", lines: [], bars, box_size: size })
 }
 
 // The grays that are left inside an area once the shapes have been drawn on white paper.

@@ -5,6 +5,7 @@ import ./amount { Amount }
 import ./backward { Puzzle, Working }
 import ./cast { Cast }
 import ./check_table
+import ./facts { Ending }
 import ./riddle { Riddle }
 import ./shares { owner }
 import ./story { Fraction, Hand, Share, Transfer }
@@ -17,19 +18,26 @@ pub type Fate = stays | put_back | taken_off
 pub data Piece { amount: Amount, fate: Fate = :stays }
 pub data Bar { hand: Hand, label: Text, pieces: List<Piece> }
 
-// `recap` quotes the story. A box's size sets its width, and is only shown once it's been measured.
+// A key finds the final herds, undoes each event, and then measures any boxes.
+pub type Kind = ending | undoing | measuring
+
+// `recap` quotes the story. A box's size sets its width, even while it isn't shown.
 pub data Step {
+  kind: Kind,
   heading: Text,
   recap: Text = "",
   lines: List<Text>,
   bars: List<Bar>,
   box_size: Int,
-  is_measured: Bool = false,
-  is_in_units: Bool = false,
 }
 
+// Whether a box's size is shown. It's the unknown while the events are being undone.
+pub fn Step.is_measured(self) -> Bool { @kind != :undoing }
+
+// The ending's boxes are called units, since they aren't the size of the boxes that the original
+// herd is drawn with.
 pub fn Step.in_words(self, amount: Amount) -> Text {
-  if @is_in_units { in_units(amount) } else { in_boxes(amount) }
+  if @kind == :ending { in_units(amount) } else { in_boxes(amount) }
 }
 
 spec fn worth(amount: Amount, box_size: Int) -> Int { amount.boxes * box_size + amount.animals }
@@ -131,6 +139,7 @@ fn undoing(riddle: Riddle, cast: Cast, at: Size) -> Step {
 
   event = riddle.puzzle.events[at]
   var step = Step {
+    kind: :undoing,
     heading: "Undo event {at + 1}",
     recap: wording.event_sentence(event, cast),
     lines: [],
@@ -261,52 +270,55 @@ fn original_herd(riddle: Riddle, cast: Cast) -> Text {
   if borrowed == 0 { herd } else { "{herd}, counting {wording.the_borrowed(borrowed, cast)}," }
 }
 
-// Explains how the final facts give the final herds. Its boxes are called units, since they aren't
-// the size of the boxes that the original herd is drawn with.
+// Explains how the final facts give the final herds.
 fn finding_the_end(riddle: Riddle, cast: Cast) -> Step {
   Puzzle { herders, facts, .. } = riddle.puzzle
   ending = riddle.working.ending
 
-  // A teacher may list the total as well as every herd, and then there's still nothing to work out.
-  is_told = facts.count(fact => fact is :has(_, _)) == herders
-  var step = Step {
+  // If every herd is told, there's nothing to work out, even if a teacher lists the total too.
+  var herds = List.filled_by(herders, herder => Amount { animals: ending.herd(herder) })
+  var lines = List<Text>()
+  if facts.count(fact => fact is :has(_, _)) != herders {
+    herds = ending.bars
+    lines = working_in_units(ending, cast)
+  }
+
+  Step {
+    kind: :ending,
     heading: "Start from the end",
     recap: facts.map(fact => wording.fact_sentence(fact, herders, cast)).join(" "),
-    lines: [],
-    bars: [],
+    lines,
+    bars: List.filled_by(herders, hand => {
+      Bar { hand, label: "{cast.name(hand)} at the end", pieces: [Piece { amount: herds[hand] }] }
+    }),
     box_size: ending.box_size,
-    is_measured: true,
-    is_in_units: true,
   }
+}
 
-  var others = List<Text>(), in_animals = List<Text>()
+// The sentences that call one final herd a unit, and work out the unit and then every herd.
+fn working_in_units(ending: Ending, cast: Cast) -> List<Text> {
+  var others = List<Text>(), herds = List<Text>()
   for hand, bar in ending.bars {
-    name = cast.name(hand)
-    amount = if is_told { Amount { animals: ending.herd(hand) } } else { bar }
-    step.bars.push(Bar { hand, label: "{name} at the end", pieces: [Piece { amount }] })
-    in_animals.push("{name} has {ending.herd(hand)}")
-    if hand != ending.yardstick { others.push("{name} has {in_units(bar)}") }
+    if hand != ending.yardstick { others.push("{cast.name(hand)} has {in_units(bar)}") }
+    herds.push("{cast.name(hand)} has {ending.herd(hand)}")
   }
 
-  if is_told { return step }
-
-  yardstick = cast.name(ending.yardstick)
-  step.lines.push("Call {yardstick}'s herd 1 unit. {wording.listed(others)}.")
   counted: Text = if ending.measure is :has(who, _) {
     "{cast.name(who)} has"
   } else {
     "Together they have"
   }
 
-  step.lines.push("{counted} {in_units(ending.measured)}, which is {ending.count}.")
+  var lines: List<Text> = [
+    "Call {cast.name(ending.yardstick)}'s herd 1 unit. {wording.listed(others)}.",
+    "{counted} {in_units(ending.measured)}, which is {ending.count}.",
+  ]
   if ending.measured != (Amount { boxes: 1 }) {
-    step.lines.push(
-      "So 1 unit is {sums.solved(ending.measured, ending.count)} = {ending.box_size}."
-    )
+    lines.push("So 1 unit is {sums.solved(ending.measured, ending.count)} = {ending.box_size}.")
   }
 
-  step.lines.push("At the end, {wording.listed(in_animals)}.")
-  step
+  lines.push("At the end, {wording.listed(herds)}.")
+  lines
 }
 
 // Explains how the two pictures of the original herd give the size of a box.
@@ -340,7 +352,7 @@ fn measuring(riddle: Riddle, cast: Cast) -> Step {
     Bar { hand: owner, label: "as we drew it", pieces: [Piece { amount: drawn }] },
     Bar { hand: owner, label: "as we found it", pieces: [Piece { amount: found }] },
   ]
-  Step { heading: "Measure a box", lines, bars, box_size, is_measured: true }
+  Step { kind: :measuring, heading: "Measure a box", lines, bars, box_size }
 }
 
 // The whole key. `check` is a table of the story played forward, whose first row is its headings.

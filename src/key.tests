@@ -148,8 +148,8 @@ test "every bar's caption is true of the herd that it names" (level: Level, seed
     }
 
     // A box's size isn't shown while the key is still carrying it back as an unknown.
-    expect step.is_measured == (index == 0 or index > events.size)
-    expect step.is_in_units == (index == 0)
+    expect step.is_measured() == (index == 0 or index > events.size)
+    expect step.in_words(Amount { boxes: 1 }) == if index == 0 { "1 unit" } else { "1 box" }
     if index == 0 { expect step.bars.size == riddle.puzzle.herders }
     if index > events.size {
       [drawn, found] = step.bars.map(bar => bar.total()) else panic("two bars are compared")
