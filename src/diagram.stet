@@ -1,8 +1,8 @@
 // Draws a step's bars. Within a step, every animal has the same width.
 import markup
-import ./key { Bar, Fate, Step }
 import ./page { Font, Page }
 import ./pictures
+import ./step { Bar, Fate, Step }
 import ./story { Hand }
 import ./sums
 

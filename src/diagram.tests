@@ -1,9 +1,10 @@
 import ./amount { Amount }
 import ./drawing { Shape, bars_drawn }
 import ./examples { people }
-import ./key { Kind, Piece }
+import ./key
 import ./maker
 import ./plot { Level }
+import ./step { Kind, Piece }
 
 fn step_of(bars: List<Bar>, box_size: Int, kind: Kind = :undoing) -> Step {
   Step { kind, heading: "", lines: [], bars, box_size }

@@ -1,7 +1,7 @@
 // Reads a finished SVG page back, so that tests can look at what's drawn and where.
 import ./diagram
-import ./key { Step }
 import ./page { Box, Font, Page }
+import ./step { Step }
 
 // One element. `text` is what it holds, if it's a line of text.
 pub data Shape { tag: Text, attributes: Map<Text, Text>, text: Text }

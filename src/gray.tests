@@ -3,10 +3,11 @@ import ./amount { Amount }
 import ./diagram
 import ./drawing { Shape, bars_drawn, gray }
 import ./examples { people }
-import ./key { Bar, Fate, Piece, Step }
+import ./key
 import ./maker
 import ./page { Box }
 import ./plot { Level }
+import ./step { Bar, Fate, Piece, Step }
 import ./story { max_hands }
 
 // How far apart two grays have to be, on the scale to 255.

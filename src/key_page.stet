@@ -1,8 +1,9 @@
 // The teacher's page: the answer, each step beside its bars, and a table to check it by.
 import ./check_table
 import ./diagram
-import ./key { Key, Step }
+import ./key { Key }
 import ./page { Box, Font, Page, Paper, content_width, margin }
+import ./step { Step }
 
 const heading = Font { size: 14, is_bold: true }
 const column_width = 78

@@ -1,5 +1,5 @@
-// The arithmetic behind the claims of key.stet.
-part of key
+// The arithmetic behind the claims of undoing.stet.
+part of undoing
 
 // Of the first `size` equal parts, up to `kept` stay and the rest are put back.
 proof fn equal_parts_add_up(parts: [Piece], part: Amount, kept: Int, box_size: Int, size: Int) {
