@@ -62,40 +62,58 @@ fn length(bar: Bar, step: Step) -> Int {
   bar.pieces.sum(piece => piece.amount.value(step.box_size))
 }
 
-// How many animals the diagram's width stands for.
-fn animals_across(step: Step) -> Int {
+// The scale of a step's bars. They begin at `left`, and the diagram's width is `across` animals.
+data Ruler { left: Int, across: Int }
+
+fn ruler_for(step: Step, left: Int) -> Ruler {
   longest = step.bars.map(bar => length(bar, step)).max() else panic("every step has a bar")
-  max(longest, fewest_across)
+  Ruler { left, across: max(longest, fewest_across) }
 }
 
-// Where a cell is on the page. If its number is too wide for it, that's centered at `below`.
-data Spot { cell: Cell, x: Int, end: Int, below: Int? }
+// Where a bar has reached after this many animals.
+fn Ruler.x(self, animals: Int) -> Int { @left + animals * width / @across }
 
-fn lay_out(bar: Bar, step: Step, left: Int) -> List<Spot> {
-  across = animals_across(step)
-  var spots = List<Spot>()
-  var free_below = left  // Where the next number that's too wide for its cell can start.
-  for cell in cells(bar, step) {
-    (x, end) = (left + cell.from * width / across, left + cell.to * width / across)
-    needed = digits.measure(cell.label)
-    var below: Int? = none
-    if needed >= end - x and cell.label != unknown {
-      center = max((x + end) / 2, free_below + needed / 2)
-      below = center
-      free_below = center + needed / 2 + 4
-    }
+// Where a cell's number goes.
+type Place = inside(text_width: Int) | below(center: Int) | in_group | left_out
 
-    spots.push(Spot { cell, x, end, below })
-  }
-
-  spots
-}
-
-// Whether the numbers before it have pushed a cell's number out from under it.
-fn Spot.strays(self) -> Bool { @below is some(center) and center >= @end }
+// Where a cell is on the page, and where its number is.
+data Spot { cell: Cell, x: Int, end: Int, place: Place }
 
 // A stretch of a bar that has one label for all of its cells.
 data Group { x: Int, end: Int, label: Text }
+
+data Layout { spots: List<Spot>, groups: List<Group> }
+
+// Places each cell and its number. A number goes in its cell if it fits, and otherwise below it,
+// though a "?" is just left out. If that would push any number out from under its cell, equal cells
+// get one label in place of their numbers.
+fn lay_out(bar: Bar, step: Step, ruler: Ruler) -> Layout {
+  var spots = List<Spot>()
+  var free_below = ruler.left  // Where the next number that's too wide for its cell can start.
+  for cell in cells(bar, step) {
+    (x, end) = (ruler.x(cell.from), ruler.x(cell.to))
+    needed = digits.measure(cell.label)
+    place: Place = if needed < end - x {
+      :inside(needed)
+    } else if cell.label == unknown {
+      :left_out
+    } else {
+      center = max((x + end) / 2, free_below + needed / 2)
+      free_below = center + needed / 2 + 4
+      :below(center)
+    }
+
+    spots.push(Spot { cell, x, end, place })
+  }
+
+  is_crowded = spots.any(spot => spot.place is :below(center) and center >= spot.end)
+  groups = if is_crowded { equal_groups(bar, spots) } else { [] }
+  for edit spot in spots {
+    if groups.any(group => group.x <= spot.x < group.end) { spot.place = :in_group }
+  }
+
+  Layout { spots, groups }
+}
 
 fn group_of(spots: [Spot], parts: Int, each_holds: Str) -> Group {
   Group { x: spots[0].x, end: spots[spots.size - 1].end, label: "{parts} parts of {each_holds}" }
@@ -110,58 +128,64 @@ fn equal_groups(bar: Bar, spots: [Spot]) -> List<Group> {
 
   spots
     .chunks_by(spot => spot.cell.label)
-    .filter(run => run.size > 1 and run.any(spot => spot.below is not none))
+    .filter(run => run.size > 1 and run.any(spot => spot.place is :below(_)))
     .map(run => group_of(run, run.size, run[0].cell.label))
 }
 
 // Draws the bars one below the other, and moves down past them.
 pub fn draw(edit sheet: Page, left: Int, step: Step) {
+  ruler = ruler_for(step, left)
   for bar in step.bars {
     caption = Font { size: 11, color: pictures.color(bar.hand), is_bold: true }
     sheet.write(left, sheet.y + 10, "{bar.label}: {step.in_words(bar.total())}", caption)
-    sheet.y += 14
-    draw_bar(edit sheet, left, bar, step)
+    top = sheet.y + 14
+    sheet.y = top + bar_height + 5
+    if length(bar, step) == 0 {
+      faint = Font { size: 11, color: page.faint_ink }
+      sheet.write(left, top + 14, "(no bar, since the herd is empty)", faint)
+    } else {
+      draw_bar(edit sheet, top, bar, step, ruler)
+    }
   }
 }
 
-fn draw_bar(edit sheet: Page, left: Int, bar: Bar, step: Step) {
-  across = animals_across(step)
-  top = sheet.y
-  sheet.y += bar_height + 5
-  if length(bar, step) == 0 {
-    sheet.write(left, top + 14, "(no bar, since the herd is empty)", Font {
-      size: 11,
-      color: page.faint_ink,
-    })
-
-    return
+fn draw_bar(edit sheet: Page, top: Int, bar: Bar, step: Step, ruler: Ruler) {
+  layout = lay_out(bar, step, ruler)
+  for spot in layout.spots {
+    paint = paint_for(spot.cell.fate, bar.hand)
+    draw_cell(edit sheet, spot.x, top, spot.end - spot.x, paint, spot.cell.is_box)
+    draw_number(edit sheet, top, spot, paint)
   }
 
-  spots = lay_out(bar, step, left)
-  groups = if spots.any(spot => spot.strays()) { equal_groups(bar, spots) } else { [] }
-  for Spot { cell, x, end, below } in spots {
-    paint = paint_for(cell.fate, bar.hand)
-    draw_cell(edit sheet, x, top, end - x, paint, cell.is_box)
-    if groups.any(group => group.x <= x < group.end) { continue }
+  for group in layout.groups { draw_label(edit sheet, ruler.left, top + bar_height, group) }
+  draw_dividers(edit sheet, top, bar, step, ruler)
+}
 
-    needed = digits.measure(cell.label)
-    if below is some(center) {
-      sheet.write(center, top + bar_height + 11, cell.label, digits)
-      sheet.y = top + bar_height + 13
-    } else if needed < end - x {
-      if cell.is_box { clear_stripes(edit sheet, x, top, end - x, needed, paint) }
+// Writes a cell's number in its place, and moves down past it if that's below the bar.
+fn draw_number(edit sheet: Page, top: Int, spot: Spot, paint: Paint) {
+  Spot { cell, x, end, place } = spot
+  match place {
+    :inside(text_width) => {
+      if cell.is_box {
+        clear_stripes(edit sheet, x, top, end - x, text_width, paint)
+      }
 
       sheet.write((x + end) / 2, top + 14, cell.label, Font { ..digits, color: paint.ink })
     }
+    :below(center) => {
+      sheet.write(center, top + bar_height + 11, cell.label, digits)
+      sheet.y = top + bar_height + 13
+    }
+    :in_group | :left_out => {}
   }
+}
 
-  for group in groups { draw_label(edit sheet, left, top + bar_height, group) }
-
-  // A heavier line parts the pieces, since one piece may have many cells.
-  var from = 0
+// A heavier line parts the pieces, since one piece may have many cells.
+fn draw_dividers(edit sheet: Page, top: Int, bar: Bar, step: Step, ruler: Ruler) {
+  var animals = 0
   for piece in bar.pieces[..bar.pieces.size - 1] {
-    from += piece.amount.value(step.box_size)
-    x = left + from * width / across
+    animals += piece.amount.value(step.box_size)
+    x = ruler.x(animals)
     sheet.add("<path d='M{x} {top - 2}v{bar_height + 4}' stroke='{page.ink}' stroke-width='2'/>\n")
   }
 }

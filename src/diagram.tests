@@ -23,9 +23,10 @@ test "a bar's cells are its boxes and its animals, end to end" {
 
 test "every cell is wide enough to see" (level: Level, seed: u32) {
   for step in key.explain(maker.make(level, seed), people()).steps {
+    across = ruler_for(step, 0).across
     for bar in step.bars {
       expect bar.pieces.all(piece => piece.amount.can_be_drawn())
-      expect cells(bar, step).all(cell => (cell.to - cell.from) * width / animals_across(step) >= 4)
+      expect cells(bar, step).all(cell => (cell.to - cell.from) * width / across >= 4)
     }
   }
 }
