@@ -2,8 +2,8 @@ import ./amount { Amount }
 import ./drawing { Shape, bars_drawn }
 import ./examples { people }
 import ./key
+import ./level { Level }
 import ./maker
-import ./plot { Level }
 import ./step { Kind, Piece }
 
 fn step_of(bars: List<Bar>, box_size: Int, kind: Kind = :undoing) -> Step {

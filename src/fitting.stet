@@ -1,9 +1,9 @@
 // Finds the starting herds that fit a teacher's story, and makes a riddle of one of them.
 import random
 import ./backward { Puzzle }
+import ./fact_choice
 import ./facts { Fact }
-import ./maker { smallest_herd }
-import ./plot { Level }
+import ./level { Level, smallest_herd }
 import ./riddle { Riddle }
 import ./script { Refusal, Script, Tell, at_line }
 import ./shares
@@ -75,7 +75,7 @@ fn final_facts(script: Script, herds: Herds, level: Level, seed: u32) -> List<Fa
 
   if script.tells.is_empty() {
     var rng = random.stream(seed, Int(level))
-    return maker.choose_facts(herds, script.herder_count(), level, edit rng)
+    return fact_choice.choose(herds, script.herder_count(), level, edit rng)
   }
 
   script.tells.map(tell => match tell {
@@ -114,7 +114,7 @@ fn final_herds(script: Script, start: Herds) -> Herds {
 
 // The key works back from the final herds, so it doesn't matter which facts give them.
 fn plain_puzzle(script: Script, start: Herds) -> Puzzle {
-  puzzle(script, maker.plain_counts(final_herds(script, start), script.herder_count()))
+  puzzle(script, fact_choice.plain_counts(final_herds(script, start), script.herder_count()))
 }
 
 fn can_be_undone(script: Script, start: Herds) -> Bool {

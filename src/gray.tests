@@ -4,9 +4,9 @@ import ./diagram
 import ./drawing { Shape, bars_drawn, gray }
 import ./examples { people }
 import ./key
+import ./level { Level }
 import ./maker
 import ./page { Box }
-import ./plot { Level }
 import ./step { Bar, Fate, Piece, Step }
 import ./story { max_hands }
 

@@ -1,7 +1,7 @@
 import ./examples { double, gift, people, riddle_of }
 import ./facts { Comparison, Fact }
+import ./level { Level }
 import ./maker
-import ./plot { Level }
 import ./story { Event, Transfer }
 
 test "final herds that are simply told are each drawn, with nothing to work out" {

@@ -2,8 +2,8 @@ import ./cast { Cast }
 import ./drawing
 import ./examples { parsed, people }
 import ./fitting
+import ./level { Level }
 import ./maker
-import ./plot { Level }
 import ./riddle { Riddle }
 
 test "the page has the answer, every step and every bar's total" (

@@ -8,9 +8,9 @@ import ./fitting
 import ./key
 import ./key_page
 import ./key_text
+import ./level { Level }
 import ./maker
 import ./page { Paper }
-import ./plot { Level }
 import ./script { Refusal, Script }
 import ./story_page
 import ./wording

@@ -2,13 +2,13 @@
 // It only proposes. `Riddle.of` decides whether a proposal keeps the rules.
 import random { Rng }
 import ./backward { Puzzle }
-import ./facts { Comparison, Fact, Herders }
-import ./plot { Level, Outline }
+import ./fact_choice
+import ./facts { Herders }
+import ./level { Level, smallest_herd }
+import ./plot { Outline }
 import ./riddle { Riddle }
-import ./story { Event, Hand, Herds, Stage, max_hands }
+import ./story { Event, Stage, max_hands }
 
-pub const smallest_herd = 6
-const largest_multiple = 4  // "Four times as many" is still easy to draw.
 const starts_per_story = 5_000
 
 // The same level and seed always give the same riddle.
@@ -30,7 +30,7 @@ fn attempt(outline: Outline, level: Level, edit rng: Rng) -> Riddle? {
   }
 
   stages = try search(events, herders, level, edit rng)
-  told = choose_facts(stages[events.size].herds, herders, level, edit rng)
+  told = fact_choice.choose(stages[events.size].herds, herders, level, edit rng)
   made = try Riddle.of(Puzzle { herders, events, facts: told }, stages[0].herds)
 
   // A riddle is passed over if it only works out with a visitor's share of the untouched herd
@@ -94,64 +94,5 @@ fn is_pleasant(events: [Event], stages: [Stage], herders: Herders, level: Level)
 // How many herds are a small multiple of the smallest, which counts itself.
 fn neatness(herds: [Int]) -> Int {
   smallest = herds.min() else panic("there's a herder")
-  herds.count(herd => multiple(herd, smallest) is not none)
-}
-
-fn multiple(herd: Int, smallest: Int) -> Int? {
-  for times in 1..=largest_multiple {
-    if herd == times * smallest { return times }
-  }
-
-  none
-}
-
-// Starts with more facts than are needed, and drops each that the others can do without.
-pub fn choose_facts(herds: Herds, herders: Herders, level: Level, edit rng: Rng) -> List<Fact> {
-  var counts = plain_counts(herds, herders)
-  if level == :easy or herders == 1 { return counts }
-
-  // An empty herd is simply told, since the key couldn't draw it as a unit beside other animals.
-  total = herds[..herders].sum()
-  var puzzling = List<Hand>()
-  for herder in 0..herders {
-    if herds[herder] > 0 or total == 0 { puzzling.push(herder) }
-  }
-
-  // With one count withheld, there's always a final herd to work out.
-  _ = counts.remove(puzzling[rng.below(puzzling.size)])
-  candidates = comparisons(herds, puzzling) + counts + [Fact.together(total)]
-
-  var told = candidates, turns = candidates
-  rng.shuffle(edit turns)
-  for dropped in turns {
-    others = told.filter(fact => fact != dropped)
-    if facts.deduce(others, herders) is not none { told = others }
-  }
-
-  told
-}
-
-pub fn plain_counts(herds: Herds, herders: Herders) -> List<Fact> {
-  List.filled_by(herders, herder => Fact.has(herder, herds[herder]))
-}
-
-// Compares each of these people's herds with the smallest.
-fn comparisons(herds: Herds, people: [Hand]) -> List<Fact> {
-  other = people.min_by(who => herds[who]) else panic("there's a herder")
-  var found = List<Fact>()
-  for who in people {
-    if who == other { continue }
-    herd = herds[who]
-    found.push(
-      :compared(
-        if multiple(herd, herds[other]) is some(times) {
-          Comparison { who, other, times }
-        } else {
-          Comparison { who, other, more: herd - herds[other] }
-        }
-      )
-    )
-  }
-
-  found
+  herds.count(herd => fact_choice.multiple(herd, smallest) is not none)
 }

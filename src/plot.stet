@@ -1,14 +1,9 @@
 // Chains events into a story. It knows nothing of herd sizes, which the maker searches for later.
 import random { Rng }
 import ./facts { Herders }
+import ./level { Level }
 import ./shares { owner }
 import ./story { Basis, Count, Event, Fraction, Hand, Loan, Portion, Share, Transfer, max_hands }
-
-pub table Level | largest_herd: Int | largest_denominator: Count | largest_extra: Size {
-  easy          | 40                | 4                          | 2
-  medium        | 60                | 5                          | 3
-  hard          | 72                | 6                          | 4
-}
 
 // One event, or a few that belong together.
 pub type Scene =

@@ -1,8 +1,8 @@
 import ./cast { Animal }
 import ./drawing { Shape }
 import ./examples { borrow, double, gift, people, repay, share }
+import ./level { Level }
 import ./maker
-import ./plot { Level }
 import ./story { Hand }
 
 test "the whole story is on one page, at its full size" (level: Level, seed: u32, animal: Animal) {

@@ -1,6 +1,6 @@
 import ./examples { double, gift, people, riddle_of, share }
+import ./level { Level }
 import ./maker
-import ./plot { Level }
 import ./story { Event }
 
 test "a share of what remains is undone by counting parts" {

@@ -1,7 +1,7 @@
 // Story files that get no pages, and what the teacher is told.
 import server/scenarios { read_file, run_command, write_file }
+import ../level { Level }
 import ../main { with_tool, write_story }
-import ../plot { Level }
 
 // Runs a command that has to be refused, and returns its message.
 fn refusal(options: Str) -> Text {
