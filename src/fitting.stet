@@ -4,8 +4,9 @@ import ./backward { Puzzle }
 import ./fact_choice
 import ./facts { Fact }
 import ./level { Level, smallest_herd }
+import ./refusal { Refusal, at_line }
 import ./riddle { Riddle }
-import ./script { Refusal, Script, Tell, at_line }
+import ./script { Script, Tell }
 import ./shares
 import ./story { Event, Hand, Herds, Stage }
 import ./unworkable
@@ -36,7 +37,9 @@ pub fn make(script: Script, level: Level, seed: u32) -> Riddle {
 
   // A story is refused only if every start fails one of the two checks.
   claim every start: Herds {
-    if fails and may_start(script, level, start) and first_fault(script, level, start) is none {
+    if fails
+        and may_start(script, level, start)
+        and first_unplayable(script, level, start) is none {
       not can_be_undone(script, start)
     }
   }
@@ -100,7 +103,7 @@ spec fn may_start(script: Script, level: Level, start: Herds) -> Bool {
 }
 
 spec fn is_playable(script: Script, level: Level, start: Herds) -> Bool {
-  may_start(script, level, start) and first_fault(script, level, start) is none
+  may_start(script, level, start) and first_unplayable(script, level, start) is none
 }
 
 fn puzzle(script: Script, take told: List<Fact>) -> Puzzle {
@@ -151,11 +154,11 @@ fn playable_starts(script: Script, level: Level) -> List<Herds> {
         invariant every start in by_second { playable.has(start) }
         invariant every herd in thirds[..k] {
           start = [first, second, herd, 0, 0, 0]
-          if first_fault(script, level, start) is none { playable.has(start) }
+          if first_unplayable(script, level, start) is none { playable.has(start) }
         }
 
         start = [first, second, third, 0, 0, 0]
-        if first_fault(script, level, start) is none { playable.push(start) }
+        if first_unplayable(script, level, start) is none { playable.push(start) }
       }
     }
   }
@@ -172,7 +175,7 @@ fn choices(script: Script, level: Level, hand: Hand) -> List<Int> {
   List.filled_by(level.largest_herd - smallest_herd + 1, above => smallest_herd + above)
 }
 
-type Problem =
+type WhyUnplayable =
   | too_few(Hand)
   | too_many(Hand)
   | split
@@ -180,7 +183,8 @@ type Problem =
   | nothing_moves
   | needless_loan
 
-data Fault { line: Int, problem: Problem }
+// A line that can't be played from some start, since it breaks a rule of the numbers.
+data UnplayableLine { line: Int, why: WhyUnplayable }
 
 spec fn is_within(stage: Stage, herders: Int, level: Level) -> Bool {
   every hand in 0..story.max_hands { hand >= herders or stage.herds[hand] <= level.largest_herd }
@@ -195,13 +199,16 @@ spec fn keeps_limits(script: Script, level: Level, start: Herds) -> Bool {
   }
 }
 
-fn first_fault(script: Script, level: Level, start: Herds) -> Fault? {
+fn first_unplayable(script: Script, level: Level, start: Herds) -> UnplayableLine? {
   claim if result is none { keeps_limits(script, level, start) }
 
   for hand, herder in script.herders {
-    if start[hand] < smallest_herd { return Fault { line: herder.line, problem: :too_few(hand) } }
+    if start[hand] < smallest_herd {
+      return UnplayableLine { line: herder.line, why: :too_few(hand) }
+    }
+
     if start[hand] > level.largest_herd {
-      return Fault { line: herder.line, problem: :too_many(hand) }
+      return UnplayableLine { line: herder.line, why: :too_many(hand) }
     }
   }
 
@@ -216,14 +223,19 @@ fn first_fault(script: Script, level: Level, start: Herds) -> Fault? {
 
     line = script.lines[at]
     if event is :borrow(_) and divides_as_it_is(script.events[at + 1], start, before) {
-      return Fault { line, problem: :needless_loan }
+      return UnplayableLine { line, why: :needless_loan }
     }
 
-    after = before.after(event, start) else return Fault { line, problem: :split }
-    if not after.is_possible() { return Fault { line, problem: :overdrawn(event.actor()) } }
-    if moves_nothing(event, before, after) { return Fault { line, problem: :nothing_moves } }
+    after = before.after(event, start) else return UnplayableLine { line, why: :split }
+    if not after.is_possible() {
+      return UnplayableLine { line, why: :overdrawn(event.actor()) }
+    }
+
+    if moves_nothing(event, before, after) { return UnplayableLine { line, why: :nothing_moves } }
     for hand in 0..script.herders.size {
-      if after.herds[hand] > level.largest_herd { return Fault { line, problem: :too_many(hand) } }
+      if after.herds[hand] > level.largest_herd {
+        return UnplayableLine { line, why: :too_many(hand) }
+      }
     }
 
     before = after
@@ -259,8 +271,8 @@ fn refuse_unplayable(script: Script, level: Level) -> Refusal {
       else return Refusal { message: "no starting herds fit this story at level {level.name}" }
   }
 
-  fault = first_fault(script, level, start) else panic("the start isn't playable")
-  at_line(fault.line, match fault.problem {
+  blamed = first_unplayable(script, level, start) else panic("the start isn't playable")
+  at_line(blamed.line, match blamed.why {
     :too_few(hand) => "{script.names[hand]} has to start with at least {smallest_herd} animals"
     :too_many(hand) => "{script.names[hand]} would have more than {level.largest_herd} animals, "
       + "which is the limit at level {level.name}"

@@ -11,7 +11,8 @@ import ./key_text
 import ./level { Level }
 import ./maker
 import ./page { Paper }
-import ./script { Refusal, Script }
+import ./refusal { Refusal }
+import ./script { Script }
 import ./story_page
 import ./wording
 

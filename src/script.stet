@@ -2,6 +2,7 @@
 import unicode
 import ./cast { initial }
 import ./facts { Herders }
+import ./refusal { Refusal, at_line }
 import ./story { Basis, Count, Event, Fraction, Hand, Loan, Portion, Share, Transfer, max_hands }
 
 const max_herders = 3
@@ -28,11 +29,6 @@ pub data Script {
 
 pub fn Script.herder_count(self) -> Herders { @herders.size }
 
-// Why a story gets no pages, in words for the teacher.
-pub data Refusal { message: Text }
-
-pub fn at_line(line: Int, problem: Str) -> Refusal { Refusal { message: "line {line}: {problem}" } }
-
 // Whether any line is meant as an event, even if it has a mistake.
 pub fn has_events(text: Str) -> Bool {
   text.lines()
@@ -44,8 +40,8 @@ pub fn parse(text: Str) -> Script {
 
   var reader = Reader {}
   for at, line in text.lines() {
-    reader.read(as_seen(line).words().list(), at + 1) catch Mistake(mistake) {
-      fail at_line(at + 1, mistake.problem)
+    reader.read(as_seen(line).words().list(), at + 1) catch InvalidLine { reason } {
+      fail at_line(at + 1, reason)
     }
   }
 
@@ -91,10 +87,10 @@ fn accented(letter: Char, accent: Char) -> Char? {
   if is_capital(joined) or is_small(joined) { joined } else { none }
 }
 
-// What's wrong with the line that's being read.
-data Mistake { problem: Text }
+// The line that's being read breaks a rule of the file.
+data InvalidLine { reason: Text }
 
-fn mistake(take problem: Text) -> Mistake { Mistake { problem } }
+fn invalid(take reason: Text) -> InvalidLine { InvalidLine { reason } }
 
 // A loan that's still open, and the line where it was borrowed.
 data Debt { loan: Loan, line: Int }
@@ -116,24 +112,24 @@ fn Reader.read(edit self, words: [Str], line: Int) {
     ["herder", name] => @add_herder(name, Herder { start: none, line })
     ["herder", name, digits] => {
       // A start that's too large to count is over the level's limit, like any other that's large.
-      start = digits.parse_size_clamped() else fail mistake("a start has to be a whole number")
+      start = digits.parse_size_clamped() else fail invalid("a start has to be a whole number")
       @add_herder(name, Herder { start, line })
     }
-    ["herder", ..] => fail mistake(`a herder is written like "herder Omar" or "herder Omar 17"`)
+    ["herder", ..] => fail invalid(`a herder is written like "herder Omar" or "herder Omar 17"`)
     ["tell", subject] => @add_tell(subject, line)
-    ["tell", ..] => fail mistake(`a final fact is written like "tell Omar" or "tell total"`)
+    ["tell", ..] => fail invalid(`a final fact is written like "tell Omar" or "tell total"`)
     else => @add_event(words, line)
   }
 }
 
 fn Reader.add_herder(edit self, name: Str, herder: Herder) {
   if not @tells.is_empty() {
-    fail mistake("the herders have to come before the final facts")
+    fail invalid("the herders have to come before the final facts")
   }
 
-  if not @events.is_empty() { fail mistake("the herders have to come before the events") }
-  if @herders.size == max_herders { fail mistake("a story has at most {max_herders} herders") }
-  if @names.has(name) { fail mistake("{name} is already a herder") }
+  if not @events.is_empty() { fail invalid("the herders have to come before the events") }
+  if @herders.size == max_herders { fail invalid("a story has at most {max_herders} herders") }
+  if @names.has(name) { fail invalid("{name} is already a herder") }
   _ = @person(name)
   @herders.push(herder)
 }
@@ -141,36 +137,36 @@ fn Reader.add_herder(edit self, name: Str, herder: Herder) {
 const herder_first: Str = `a story begins with a herder, as in "herder Omar"`
 
 fn Reader.add_tell(edit self, subject: Str, line: Int) {
-  if @herders.is_empty() { fail mistake(herder_first) }
+  if @herders.is_empty() { fail invalid(herder_first) }
 
   tell: Tell = if subject == "total" {
-    if @herders.size == 1 { fail mistake("a total needs more than one herder") }
+    if @herders.size == 1 { fail invalid("a total needs more than one herder") }
     :total
   } else {
     :herd(
       @find_herder(subject)
-        else fail mistake("{subject} isn't a herder, and only a herder or the total can be told")
+        else fail invalid("{subject} isn't a herder, and only a herder or the total can be told")
     )
   }
 
-  if @tells.has(tell) { fail mistake("\"tell {subject}\" is already listed") }
+  if @tells.has(tell) { fail invalid("\"tell {subject}\" is already listed") }
   @tells.push(tell)
   @last_tell = line
 }
 
 fn Reader.add_event(edit self, words: [Str], line: Int) {
-  if @herders.is_empty() { fail mistake(herder_first) }
+  if @herders.is_empty() { fail invalid(herder_first) }
   if not @tells.is_empty() {
-    fail mistake("the events have to come before the final facts")
+    fail invalid("the events have to come before the final facts")
   }
 
-  if @events.size == max_events { fail mistake("a story has at most {max_events} events") }
+  if @events.size == max_events { fail invalid("a story has at most {max_events} events") }
 
   event = @event(words)
   if @debt is some(debt) and @events.last() is some(:borrow(_)) {
     borrower = debt.loan.borrower
     if not (event is :transfer(Transfer { from, portion: :share(_), .. }) and from == borrower) {
-      fail mistake(
+      fail invalid(
         "the loan on line {debt.line} has to be followed by a share of {@names[borrower]}'s herd"
       )
     }
@@ -206,13 +202,13 @@ fn Reader.event(edit self, words: [Str]) -> Event {
     }
     [name, "borrows", digits] => {
       if @debt is some(debt) {
-        fail mistake("the loan on line {debt.line} has to be repaid before any other")
+        fail invalid("the loan on line {debt.line} has to be repaid before any other")
       }
 
       :borrow(Loan { borrower: @herder(name), count: count(digits, "a loan", largest_loan) })
     }
-    [name, "repays"] => :repay(@loan_of(@herder(name)) else fail mistake("{name} has no loan"))
-    else => fail mistake(event_forms)
+    [name, "repays"] => :repay(@loan_of(@herder(name)) else fail invalid("{name} has no loan"))
+    else => fail invalid(event_forms)
   }
 }
 
@@ -220,12 +216,12 @@ fn Reader.share(edit self, taker: Str, part: Str, owner: Str, whole: Str, extra:
   to = @person(taker)
   from = @herder(
     owner.strip_suffix("'s")
-      else fail mistake("{owner} has to end in 's, with a straight apostrophe")
+      else fail invalid("{owner} has to end in 's, with a straight apostrophe")
   )
   basis: Basis = match whole {
     "original" => :original
     "remainder" => if story.is_untouched(@events, from) { :original } else { :remaining }
-    else => fail mistake("a share is of {owner} original or of {owner} remainder")
+    else => fail invalid("a share is of {owner} original or of {owner} remainder")
   }
 
   borrowed = @borrowed_by(from)
@@ -246,7 +242,7 @@ fn Reader.find_herder(self, name: Str) -> Hand? {
 fn Reader.herder(self, name: Str) -> Hand {
   check_name(name)
   @find_herder(name)
-    else fail mistake("{name} isn't a herder, and a visitor only receives gifts and shares")
+    else fail invalid("{name} isn't a herder, and a visitor only receives gifts and shares")
 }
 
 // Anyone who hasn't appeared yet joins the story.
@@ -254,9 +250,9 @@ fn Reader.person(edit self, name: Str) -> Hand {
   if @names.find_where(known => known == name) is some(hand) { return hand }
 
   check_name(name)
-  if @names.size == max_hands { fail mistake("a story has at most {max_hands} people") }
+  if @names.size == max_hands { fail invalid("a story has at most {max_hands} people") }
   if @names.first_where(known => initial(known) == initial(name)) is some(known) {
-    fail mistake("{known} and {name} share an initial")
+    fail invalid("{known} and {name} share an initial")
   }
 
   @names.push(name)
@@ -269,7 +265,7 @@ fn check_name(name: Str) {
     and is_capital(letters[0])
     and letters.all(letter => is_capital(letter) or is_small(letter))
   if not is_name {
-    fail mistake("{name} isn't a name, which has 2 to 10 letters and begins with a capital")
+    fail invalid("{name} isn't a name, which has 2 to 10 letters and begins with a capital")
   }
 }
 
@@ -278,24 +274,24 @@ fn is_capital(letter: Char) -> Bool { letter is 'A'..='Z' | 'À'..='Ö' | 'Ø'..
 fn is_small(letter: Char) -> Bool { letter is 'a'..='z' | 'ß'..='ö' | 'ø'..='ÿ' }
 
 fn transfer(from: Hand, to: Hand, portion: Portion) -> Event {
-  if from == to { fail mistake("nobody gives to themselves") }
+  if from == to { fail invalid("nobody gives to themselves") }
   :transfer(Transfer { from, to, portion })
 }
 
 fn count(digits: Str, what: Str, largest: Int) -> Int {
   if digits.parse_digits(10) is some(number) and 1 <= number <= largest { return number }
-  fail mistake("{what} has to be a whole number from 1 to {largest}")
+  fail invalid("{what} has to be a whole number from 1 to {largest}")
 }
 
 fn fraction(word: Str) -> Fraction {
   (top, bottom) = word.cut('/')
   (some(numerator), some(denominator)) = (top.parse_size_clamped(), bottom?.parse_size_clamped())
-    else fail mistake("{word} isn't a fraction, such as 2/5")
+    else fail invalid("{word} isn't a fraction, such as 2/5")
   if denominator > largest_denominator {
-    fail mistake("{word} has a denominator over {largest_denominator}")
+    fail invalid("{word} has a denominator over {largest_denominator}")
   }
 
-  if not (0 < numerator < denominator) { fail mistake("{word} isn't between 0 and 1") }
-  if numerator.gcd(denominator) != 1 { fail mistake("{word} isn't in lowest terms") }
+  if not (0 < numerator < denominator) { fail invalid("{word} isn't between 0 and 1") }
+  if numerator.gcd(denominator) != 1 { fail invalid("{word} isn't in lowest terms") }
   Fraction { numerator, denominator }
 }
