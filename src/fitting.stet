@@ -6,7 +6,7 @@ import ./facts { Fact }
 import ./level { Level, smallest_herd }
 import ./refusal { Refusal, at_line }
 import ./riddle { Riddle }
-import ./script { Script, Tell }
+import ./script { EventLine, Script, Tell }
 import ./shares
 import ./story { Event, Hand, Herds, Stage }
 import ./unworkable
@@ -14,7 +14,7 @@ import ./unworkable
 pub fn make(script: Script, level: Level, seed: u32) -> Riddle {
   // The riddle has the teacher's herders and events, and any start that's given is the answer.
   claim if succeeds {
-    result.puzzle.events == script.events
+    result.puzzle.events == script.events()
       and result.puzzle.herders == script.herders.size
       and may_start(script, level, result.stages[0].herds)
   }
@@ -31,7 +31,7 @@ pub fn make(script: Script, level: Level, seed: u32) -> Riddle {
       and facts.all_true(
         result.puzzle.facts,
         result.puzzle.herders,
-        result.stages[script.events.size].herds,
+        result.stages[script.event_lines.size].herds,
       )
   }
 
@@ -56,8 +56,10 @@ pub fn make(script: Script, level: Level, seed: u32) -> Riddle {
   start = starts[seed % starts.size]
   prove keeps_limits(script, level, start)
 
-  told = final_facts(script, final_herds(script, start), level, seed)
-  Riddle.of(puzzle(script, told), start) else panic("the facts settle the same final herds")
+  events = script.events()
+  told = final_facts(script, final_herds(events, start), level, seed)
+  puzzle = Puzzle { herders: script.herder_count(), events, facts: told }
+  Riddle.of(puzzle, start) else panic("the facts settle the same final herds")
 }
 
 spec fn is_about(fact: Fact, tell: Tell) -> Bool {
@@ -106,18 +108,16 @@ spec fn is_playable(script: Script, level: Level, start: Herds) -> Bool {
   may_start(script, level, start) and first_unplayable(script, level, start) is none
 }
 
-fn puzzle(script: Script, take told: List<Fact>) -> Puzzle {
-  Puzzle { herders: script.herder_count(), events: script.events, facts: told }
-}
-
-fn final_herds(script: Script, start: Herds) -> Herds {
-  stages = story.play(script.events, start) else panic("the start is playable")
-  stages[script.events.size].herds
+fn final_herds(events: [Event], start: Herds) -> Herds {
+  stages = story.play(events, start) else panic("the start is playable")
+  stages[events.size].herds
 }
 
 // The key works back from the final herds, so it doesn't matter which facts give them.
 fn plain_puzzle(script: Script, start: Herds) -> Puzzle {
-  puzzle(script, fact_choice.plain_counts(final_herds(script, start), script.herder_count()))
+  (herders, events) = (script.herder_count(), script.events())
+  counts = fact_choice.plain_counts(final_herds(events, start), herders)
+  Puzzle { herders, events, facts: counts }
 }
 
 fn can_be_undone(script: Script, start: Herds) -> Bool {
@@ -193,7 +193,7 @@ spec fn is_within(stage: Stage, herders: Int, level: Level) -> Bool {
 // Whether no herder starts with too few, or has too many at any stage.
 spec fn keeps_limits(script: Script, level: Level, start: Herds) -> Bool {
   (every hand in 0..script.herders.size { start[hand] >= 6 }) and every stages: List<Stage> {
-    if story.is_history(script.events, stages) and stages[0].herds == start {
+    if story.is_history(script.events(), stages) and stages[0].herds == start {
       every stage in stages { is_within(stage, script.herders.size, level) }
     }
   }
@@ -203,6 +203,8 @@ fn first_unplayable(script: Script, level: Level, start: Herds) -> UnplayableLin
   claim if result is none { keeps_limits(script, level, start) }
 
   for hand, herder in script.herders {
+    invariant every done in 0..hand { smallest_herd <= start[done] <= level.largest_herd }
+
     if start[hand] < smallest_herd {
       return UnplayableLine { line: herder.line, why: :too_few(hand) }
     }
@@ -212,17 +214,17 @@ fn first_unplayable(script: Script, level: Level, start: Herds) -> UnplayableLin
     }
   }
 
+  spec events = script.events()
   var before = Stage { herds: start }
-  for at, event in script.events {
+  for at, EventLine { event, line } in script.event_lines {
     invariant every stages: List<Stage> {
-      if story.is_history(script.events, stages) and stages[0].herds == start {
+      if story.is_history(events, stages) and stages[0].herds == start {
         stages[at] == before
           and every done in 0..=at { is_within(stages[done], script.herders.size, level) }
       }
     }
 
-    line = script.lines[at]
-    if event is :borrow(_) and divides_as_it_is(script.events[at + 1], start, before) {
+    if event is :borrow(_) and divides_as_it_is(script.event_lines[at + 1].event, start, before) {
       return UnplayableLine { line, why: :needless_loan }
     }
 
@@ -235,6 +237,14 @@ fn first_unplayable(script: Script, level: Level, start: Herds) -> UnplayableLin
     for hand in 0..script.herders.size {
       if after.herds[hand] > level.largest_herd {
         return UnplayableLine { line, why: :too_many(hand) }
+      }
+    }
+
+    prove every stages: List<Stage> {
+      if story.is_history(events, stages) and stages[0].herds == start { stages[at + 1] == after }
+    } by {
+      if story.is_history(events, stages) and stages[0].herds == start {
+        story.one_stage_follows(start, before, event, stages[at + 1], after)
       }
     }
 

@@ -9,7 +9,7 @@ fn outcome(lines: Str, level: Level = :easy, seed: u32 = 1) -> Text {
 test "the riddle has the teacher's events, and any start that's given" (level: Level, seed: u32) {
   own = parsed("herder Al|herder Bo 9|Al doubles Bo|Cy takes 1/3 of Al's remainder")
   made = make(own, level, seed)
-  expect made.puzzle.events == own.events and made.puzzle.herders == 2 and made.start()[1] == 9
+  expect made.puzzle.events == own.events() and made.puzzle.herders == 2 and made.start()[1] == 9
   expect made.puzzle.facts.size == 2
   expect made.puzzle.facts.all(fact => fact is :has(_, _)) == (level == :easy)
 }

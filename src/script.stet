@@ -11,23 +11,26 @@ const largest_denominator = 12
 const largest_gift = 72
 const largest_loan = 2
 
-// `line` is where the herder stands in the file, counting from 1.
-pub data Herder { start: Size?, line: Int }
+// Each herder and each event has its `line` in the file, counting from 1.
+pub data HerderLine { start: Size?, line: Int }
+pub data EventLine { event: Event, line: Int }
 
 // A final fact that the teacher asks for. It gets its number once the start is chosen.
 pub type Tell = herd(Hand) | total
 
-// A teacher's story. `names` has the herders' and then the visitors', and `lines` has each event's.
-// If there are no `tells`, the final facts are left to the seed.
+// A teacher's story. `names` has the herders' and then the visitors'. If there are no `tells`, the
+// final facts are left to the seed.
 pub data Script {
   names: List<Text>,
-  herders: List<Herder>,
-  events: List<Event>,
-  lines: List<Int>,
+  herders: List<HerderLine>,
+  event_lines: List<EventLine>,
   tells: List<Tell>,
 } where 1 <= herders.size <= max_herders
 
 pub fn Script.herder_count(self) -> Herders { @herders.size }
+pub fn Script.events(self) -> List<Event> { events_of(@event_lines) }
+
+fn events_of(lines: [EventLine]) -> List<Event> { lines.map(line => line.event) }
 
 // Whether any line is meant as an event, even if it has a mistake.
 pub fn has_events(text: Str) -> Bool {
@@ -60,8 +63,7 @@ pub fn parse(text: Str) -> Script {
   Script {
     names: reader.names,
     herders: reader.herders,
-    events: reader.events,
-    lines: reader.lines,
+    event_lines: reader.event_lines,
     tells: reader.tells,
   }
 }
@@ -98,9 +100,8 @@ data Debt { loan: Loan, line: Int }
 // What the lines so far have said.
 type Reader {
   names: List<Text> = [],
-  herders: List<Herder> = [],
-  events: List<Event> = [],
-  lines: List<Int> = [],
+  herders: List<HerderLine> = [],
+  event_lines: List<EventLine> = [],
   tells: List<Tell> = [],
   last_tell: Int? = none,  // Its line.
   debt: Debt? = none,
@@ -109,11 +110,11 @@ type Reader {
 fn Reader.read(edit self, words: [Str], line: Int) {
   match words {
     [] => {}
-    ["herder", name] => @add_herder(name, Herder { start: none, line })
+    ["herder", name] => @add_herder(name, HerderLine { start: none, line })
     ["herder", name, digits] => {
       // A start that's too large to count is over the level's limit, like any other that's large.
       start = digits.parse_size_clamped() else fail invalid("a start has to be a whole number")
-      @add_herder(name, Herder { start, line })
+      @add_herder(name, HerderLine { start, line })
     }
     ["herder", ..] => fail invalid(`a herder is written like "herder Omar" or "herder Omar 17"`)
     ["tell", subject] => @add_tell(subject, line)
@@ -122,12 +123,12 @@ fn Reader.read(edit self, words: [Str], line: Int) {
   }
 }
 
-fn Reader.add_herder(edit self, name: Str, herder: Herder) {
+fn Reader.add_herder(edit self, name: Str, herder: HerderLine) {
   if not @tells.is_empty() {
     fail invalid("the herders have to come before the final facts")
   }
 
-  if not @events.is_empty() { fail invalid("the herders have to come before the events") }
+  if not @event_lines.is_empty() { fail invalid("the herders have to come before the events") }
   if @herders.size == max_herders { fail invalid("a story has at most {max_herders} herders") }
   if @names.has(name) { fail invalid("{name} is already a herder") }
   _ = @person(name)
@@ -160,10 +161,10 @@ fn Reader.add_event(edit self, words: [Str], line: Int) {
     fail invalid("the events have to come before the final facts")
   }
 
-  if @events.size == max_events { fail invalid("a story has at most {max_events} events") }
+  if @event_lines.size == max_events { fail invalid("a story has at most {max_events} events") }
 
   event = @event(words)
-  if @debt is some(debt) and @events.last() is some(:borrow(_)) {
+  if @debt is some(debt) and @event_lines.last()?.event is some(:borrow(_)) {
     borrower = debt.loan.borrower
     if not (event is :transfer(Transfer { from, portion: :share(_), .. }) and from == borrower) {
       fail invalid(
@@ -178,8 +179,7 @@ fn Reader.add_event(edit self, words: [Str], line: Int) {
     :transfer(_) => {}
   }
 
-  @events.push(event)
-  @lines.push(line)
+  @event_lines.push(EventLine { event, line })
 }
 
 const event_forms: Str = `an event is written like "Omar gives Zoë 7", "Zoë doubles Omar", `
@@ -220,7 +220,11 @@ fn Reader.share(edit self, taker: Str, part: Str, owner: Str, whole: Str, extra:
   )
   basis: Basis = match whole {
     "original" => :original
-    "remainder" => if story.is_untouched(@events, from) { :original } else { :remaining }
+    "remainder" => if story.is_untouched(events_of(@event_lines), from) {
+      :original
+    } else {
+      :remaining
+    }
     else => fail invalid("a share is of {owner} original or of {owner} remainder")
   }
 

@@ -12,17 +12,16 @@ test "every form of herder and event is read, with its line" {
     + "Ben takes 2/5 of Omar's remainder and 2 more \nLucy takes 11/12 of Zoë's remainder\nOmar repays"
   expect parse(text) == Script {
     names: ["Omar", "Zoë", "Lucy", "Ben"],
-    herders: [Herder { start: 17, line: 1 }, Herder { start: none, line: 2 }],
-    events: [
-      gift(0, 1, 7),
-      double(1, 0),
-      borrow(0, 1),
-      share(0, 2, (1, 3), :original, borrowed: 1),
-      share(0, 3, (2, 5), :remaining, extra: 2, borrowed: 1),
-      share(1, 2, (11, 12), :remaining),
-      repay(0, 1),
+    herders: [HerderLine { start: 17, line: 1 }, HerderLine { start: none, line: 2 }],
+    event_lines: [
+      EventLine { event: gift(0, 1, 7), line: 4 },
+      EventLine { event: double(1, 0), line: 6 },
+      EventLine { event: borrow(0, 1), line: 7 },
+      EventLine { event: share(0, 2, (1, 3), :original, borrowed: 1), line: 8 },
+      EventLine { event: share(0, 3, (2, 5), :remaining, extra: 2, borrowed: 1), line: 9 },
+      EventLine { event: share(1, 2, (11, 12), :remaining), line: 10 },
+      EventLine { event: repay(0, 1), line: 11 },
     ],
-    lines: [4, 6, 7, 8, 9, 10, 11],
     tells: [],
   }
 }
@@ -30,7 +29,7 @@ test "every form of herder and event is read, with its line" {
 test "the remainder of an untouched herd is the original herd, even with a loan" {
   events = parsed(
     "herder Al|Al borrows 2|Bo takes 1/3 of Al's remainder|Al repays|Bo takes 1/2 of Al's remainder"
-  ).events
+  ).events()
   expect events[1] == share(0, 1, (1, 3), :original, borrowed: 2)
   expect events[3] == share(0, 1, (1, 2), :remaining)
 }

@@ -87,6 +87,18 @@ pub spec fn follows(start: Herds, before: Stage, event: Event, after: Stage) -> 
   }
 }
 
+// An event can only lead to one stage.
+pub proof fn one_stage_follows(
+  start: Herds,
+  before: Stage,
+  event: Event,
+  one: Stage,
+  other: Stage,
+) {
+  require follows(start, before, event, one), follows(start, before, event, other)
+  claim one == other
+}
+
 // Whether `stages` is one way that the events could go, from before the first to after the last.
 pub spec fn is_history(events: [Event], stages: [Stage]) -> Bool {
   stages.size == events.size + 1
