@@ -41,7 +41,13 @@ pub fn riddle_of(events: List<Event>, told: List<Fact>, start: Herds) -> Riddle 
 }
 
 // A story file that has a line for each part between bars.
-pub fn parsed(lines: Str) -> Script { script.parse(lines.replace("|", "\n")) }
+pub fn parsed(lines: Str) -> Script {
+  match script.read(lines.replace("|", "\n")) {
+    :story(own) => own
+    :refused(refusal) => fail refusal
+    :no_events => panic("the file has events")
+  }
+}
 
 // A herd of 17 is left to three heirs, and nothing is over.
 pub fn seventeen_camels() -> List<Event> {

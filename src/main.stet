@@ -64,12 +64,15 @@ fn Options.read_story(self) -> Script? {
     fail Refusal { message: "the story file can't be read: {e}" }
   }
 
-  if not script.has_events(text) { fail Refusal { message: "the story file has no events" } }
-  if @would_replace(file) {
-    fail Refusal { message: "the story file would be replaced by a page" }
+  // If several things are wrong, the teacher is told the first of these.
+  match script.read(text) {
+    :no_events => fail Refusal { message: "the story file has no events" }
+    _ if @would_replace(file) => fail Refusal {
+      message: "the story file would be replaced by a page",
+    }
+    :refused(refusal) => fail refusal
+    :story(own) => own
   }
-
-  script.parse(text)
 }
 
 fn run(options: Options) {

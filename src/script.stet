@@ -32,39 +32,37 @@ pub fn Script.events(self) -> List<Event> { events_of(@event_lines) }
 
 fn events_of(lines: [EventLine]) -> List<Event> { lines.map(line => line.event) }
 
-// Whether any line is meant as an event, even if it has a mistake.
-pub fn has_events(text: Str) -> Bool {
-  text.lines()
-    .any(line => as_seen(line).words().first() is some(word) and word is not "herder" | "tell")
+// What's made of a story file. One in which no line is meant as an event has `no_events`, whatever
+// is wrong with its other lines.
+pub type Reading = story(Script) | no_events | refused(Refusal)
+
+pub fn read(text: Str) -> Reading {
+  var reader = Reader {}, has_events = false, first_refusal: Refusal? = none
+  for at, stored in text.lines() {
+    line = as_seen(stored)
+    kind = kind_of(line) else continue
+    if kind == :event { has_events = true }
+    if first_refusal is none {
+      reader.read(kind, line.words().list(), at + 1) catch InvalidLine { reason } {
+        first_refusal = at_line(at + 1, reason)
+      }
+    }
+
+    if has_events and first_refusal is some(refusal) { return :refused(refusal) }
+  }
+
+  if has_events { reader.finish() } else { :no_events }
 }
 
-pub fn parse(text: Str) -> Script {
-  require has_events(text)
+// What a line is meant as, even if it's invalid.
+type Kind = herder | tell | event
 
-  var reader = Reader {}
-  for at, line in text.lines() {
-    reader.read(as_seen(line).words().list(), at + 1) catch InvalidLine { reason } {
-      fail at_line(at + 1, reason)
-    }
-  }
-
-  if reader.debt is some(debt) { fail at_line(debt.line, "this loan is never repaid") }
-
-  // No fact is listed twice, so one for each herder gives every final herd. Fewer leave one open.
-  needed = reader.herders.size
-  if reader.last_tell is some(line) and reader.tells.size < needed {
-    fail at_line(
-      line,
-      "the story can't be worked backward from so few final facts: "
-        + "{needed} herders need at least {needed} tell lines",
-    )
-  }
-
-  Script {
-    names: reader.names,
-    herders: reader.herders,
-    event_lines: reader.event_lines,
-    tells: reader.tells,
+// A blank line has no kind.
+fn kind_of(line: Str) -> Kind? {
+  match try line.words().first() {
+    "herder" => :herder
+    "tell" => :tell
+    else => :event
   }
 }
 
@@ -107,23 +105,41 @@ type Reader {
   debt: Debt? = none,
 }
 
-fn Reader.read(edit self, words: [Str], line: Int) {
-  match words {
-    [] => {}
-    ["herder", name] => @add_herder(name, HerderLine { start: none, line })
-    ["herder", name, digits] => {
-      // A start that's too large to count is over the level's limit, like any other that's large.
-      start = digits.parse_size_clamped() else fail invalid("a start has to be a whole number")
-      @add_herder(name, HerderLine { start, line })
-    }
-    ["herder", ..] => fail invalid(`a herder is written like "herder Omar" or "herder Omar 17"`)
-    ["tell", subject] => @add_tell(subject, line)
-    ["tell", ..] => fail invalid(`a final fact is written like "tell Omar" or "tell total"`)
-    else => @add_event(words, line)
+fn Reader.read(edit self, kind: Kind, words: [Str], line: Int) {
+  match kind {
+    :herder => @add_herder(words, line)
+    :tell => @add_tell(words, line)
+    :event => @add_event(words, line)
   }
 }
 
-fn Reader.add_herder(edit self, name: Str, herder: HerderLine) {
+// Checks the rules that only the end of the file can break.
+fn Reader.finish(take self) -> Reading {
+  if @debt is some(debt) {
+    return :refused(at_line(debt.line, "this loan is never repaid"))
+  }
+
+  // No fact is listed twice, so one for each herder gives every final herd. Fewer leave one open.
+  needed = @herders.size
+  if @last_tell is some(line) and @tells.size < needed {
+    reason = "the story can't be worked backward from so few final facts: "
+      + "{needed} herders need at least {needed} tell lines"
+    return :refused(at_line(line, reason))
+  }
+
+  :story(Script { names: @names, herders: @herders, event_lines: @event_lines, tells: @tells })
+}
+
+fn Reader.add_herder(edit self, words: [Str], line: Int) {
+  start: Size? = match words {
+    [_, _] => none
+    // A start that's too large to count is over the level's limit, like any other that's large.
+    [_, _, digits] =>
+      digits.parse_size_clamped() else fail invalid("a start has to be a whole number")
+    else => fail invalid(`a herder is written like "herder Omar" or "herder Omar 17"`)
+  }
+
+  name = words[1]
   if not @tells.is_empty() {
     fail invalid("the herders have to come before the final facts")
   }
@@ -132,12 +148,13 @@ fn Reader.add_herder(edit self, name: Str, herder: HerderLine) {
   if @herders.size == max_herders { fail invalid("a story has at most {max_herders} herders") }
   if @names.has(name) { fail invalid("{name} is already a herder") }
   _ = @person(name)
-  @herders.push(herder)
+  @herders.push(HerderLine { start, line })
 }
 
 const herder_first: Str = `a story begins with a herder, as in "herder Omar"`
 
-fn Reader.add_tell(edit self, subject: Str, line: Int) {
+fn Reader.add_tell(edit self, words: [Str], line: Int) {
+  [_, subject] = words else fail invalid(`a final fact is written like "tell Omar" or "tell total"`)
   if @herders.is_empty() { fail invalid(herder_first) }
 
   tell: Tell = if subject == "total" {

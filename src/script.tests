@@ -10,7 +10,7 @@ test "every form of herder and event is read, with its line" {
   text = "\u{feff}herder Omar 17\r\n herder  Zoë\r\n\r\nOmar gives Zoë 7\n \t\nZoë doubles Omar\n"
     + "Omar borrows 1\nLucy takes 1/3 of Omar's original\n"
     + "Ben takes 2/5 of Omar's remainder and 2 more \nLucy takes 11/12 of Zoë's remainder\nOmar repays"
-  expect parse(text) == Script {
+  expect parsed(text) == Script {
     names: ["Omar", "Zoë", "Lucy", "Ben"],
     herders: [HerderLine { start: 17, line: 1 }, HerderLine { start: none, line: 2 }],
     event_lines: [
@@ -34,9 +34,9 @@ test "the remainder of an untouched herd is the original herd, even with a loan"
   expect events[3] == share(0, 1, (1, 2), :remaining)
 }
 
-expect not has_events("") and not has_events("\u{feff}herder Omar\r\n\r\n herder 7 of 9")
-expect has_events("herder Omar\nOmar dances")
-expect not has_events("herder Omar\n tell Omar\ntell")
+expect read("") == :no_events and read("\u{feff}herder Omar\r\n\r\n herder 7 of 9") == :no_events
+expect read("herder Omar\nOmar dances") is :refused(_)
+expect read("herder Omar\n tell Omar\ntell") == :no_events
 
 test "a name has 2 to 10 letters, and begins with a capital" {
   for name in ["Al", "Maximilian", "McKay", "ÀÖØÞßöøÿzZ", "Þór"] {
@@ -214,15 +214,7 @@ test "any text is read or refused, without a panic" (choices: List<u8>, noise: T
     noise,
   ]
   text = "herder Al\n" + choices.map(choice => words[choice % words.size]).join(" ")
-  if has_events(text) {
-    expect complaint(text) == "none" or complaint(text).starts_with("line ")
-  }
-}
-
-// What's made of a file: its script, or else why there's none.
-fn reading(text: Str) -> (Script?, Text) {
-  if not has_events(text) { return (none, "no events") }
-  (parse(text) catch refusal { return (none, refusal.message) }, "")
+  if read(text) is :refused(refusal) { expect refusal.message.starts_with("line ") }
 }
 
 // A file that looks the same. Where its turn is true, a space is no-break, or a letter is taken
@@ -243,7 +235,7 @@ test "a file is read the same, however its letters and spaces are stored" (turns
     for name in ["{letter}a", "A{"{letter}".repeat(9)}", "A{"{letter}".repeat(10)}"] {
       herders = " herder {name} 9 \n \nherder Eve\n"
       for rest in ["", "Éva takes 1/3 of {name}'s original and 2 more \ntell {name}\ntell total"] {
-        expect reading(disguised(herders + rest, turns)) == reading(herders + rest)
+        expect read(disguised(herders + rest, turns)) == read(herders + rest)
       }
     }
   }
