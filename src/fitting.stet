@@ -6,7 +6,7 @@ import ./facts { Fact }
 import ./level { Level, smallest_herd }
 import ./refusal { Refusal, at_line }
 import ./riddle { Riddle }
-import ./script { EventLine, Script, Tell }
+import ./script { EventLine, Script, Tell, max_herders }
 import ./shares
 import ./story { Event, Hand, Herds, Stage }
 import ./unworkable
@@ -134,8 +134,14 @@ fn playable_starts(script: Script, level: Level) -> List<Herds> {
     if is_playable(script, level, start) { result.has(start) }
   }
 
-  (firsts, seconds, thirds) =
-    (choices(script, level, 0), choices(script, level, 1), choices(script, level, 2))
+  // There's one loop for each herder that a story may have, so this stops compiling if
+  // `max_herders` changes. A herder whom the story doesn't have gets the one choice of 0.
+  by_herder: [List<Int>; max_herders] = [
+    choices(script, level, 0),
+    choices(script, level, 1),
+    choices(script, level, 2),
+  ]
+  [firsts, seconds, thirds] = by_herder
   var playable = List<Herds>()
   for i, first in firsts {
     invariant every start: Herds {

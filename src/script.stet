@@ -5,7 +5,7 @@ import ./facts { Herders }
 import ./refusal { Refusal, at_line }
 import ./story { Basis, Count, Event, Fraction, Hand, Loan, Portion, Share, Transfer, max_hands }
 
-const max_herders = 3
+pub const max_herders = 3
 const max_events = 7
 const largest_denominator = 12
 const largest_gift = 72
