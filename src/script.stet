@@ -38,13 +38,18 @@ pub type Reading = story(Script) | no_events | refused(Refusal)
 
 pub fn read(text: Str) -> Reading {
   var reader = Reader {}, has_events = false, first_refusal: Refusal? = none
-  for at, stored in text.lines() {
+  var number = 0
+
+  // A file may have millions of blank lines, so they're neither listed nor copied.
+  for stored in text.trim_prefix("\u{feff}").split('\n') {
+    number += 1
+    if stored.trim().is_empty() { continue }
     line = as_seen(stored)
     kind = kind_of(line) else continue
     if kind == :event { has_events = true }
     if first_refusal is none {
-      reader.read(kind, line.words().list(), at + 1) catch InvalidLine { reason } {
-        first_refusal = at_line(at + 1, reason)
+      reader.read(kind, line.words().list(), number) catch InvalidLine { reason } {
+        first_refusal = at_line(number, reason)
       }
     }
 

@@ -38,6 +38,12 @@ expect read("") == :no_events and read("\u{feff}herder Omar\r\n\r\n herder 7 of 
 expect read("herder Omar\nOmar dances") is :refused(_)
 expect read("herder Omar\n tell Omar\ntell") == :no_events
 
+test "blank lines are counted, however they're stored and however lines end" {
+  (blank, ending) = (each("", " \t", "\u{a0}"), each("\n", "\r\n"))
+  text = "\u{feff}{blank}{ending}herder Al{ending}{blank}{ending}Al gives Al 1{each("", ending)}"
+  expect complaint(text) == "line 4: nobody gives to themselves"
+}
+
 test "a name has 2 to 10 letters, and begins with a capital" {
   for name in ["Al", "Maximilian", "McKay", "ÀÖØÞßöøÿzZ", "Þór"] {
     expect parsed("herder Bo|Bo gives {name} 1").names == ["Bo", name]
