@@ -1,25 +1,54 @@
 # Sharing Out the Herd
 
-Makes riddles in which fractions, gifts and borrowed animals pass through several hands, and the
-original herd has to be worked out. The story is one page of SVG. The key is another, and undoes
-the story one event at a time, with bar diagrams.
+This program makes story problems for a teacher whose class is learning to work backward. In each
+riddle, fractions, gifts and borrowed animals pass through several hands, and the pupil has to work
+out the original herd. The story is one page of SVG. The key is another, and undoes the story one
+event at a time, with bar diagrams.
+
+## Making a riddle
+Build the program, and save a new riddle with its key:
 
     stet build -o tmp/herd
-    tmp/herd --out story.svg --key key.svg     # a new riddle, with its key
-    tmp/herd --level hard --seed 9 > story.svg # the same level and seed give the same riddle
-    tmp/herd --level easy --animal goat --text # plain text
-    tmp/herd --paper letter > story.svg        # US Letter, and not A4
-    tmp/herd --story own.txt --key key.svg > story.svg  # your own people and events
+    tmp/herd --out tmp/story.svg --key tmp/key.svg
 
-| Level | Events | Herders | What's new |
-|-|-|-|-|
-| easy | 3 or 4 | 1 or 2 | unit fractions, gifts, a loan or a doubling |
-| medium (the default) | 5 | 1 or 2 | other fractions, later shares of the original herd, and final facts such as a total or "twice as many" |
-| hard | 7 | 2 or 3 | a longer mix of those, always with a loan and a doubling |
+You can open both pages in a browser and print them. Without `--out`, the story goes to standard
+output, and without `--key`, no key is made. The same level and seed always give the same riddle, and
+`--text` writes plain text in place of SVG. So this command:
 
-The animals are camel, goat, sheep and llama. Each page's footer gives its level and seed, so a lost
-key can be made again from those, the animal and any story file. The exit code is 2 for a wrong
-option, and 1 if a file can't be saved or a story is refused.
+    tmp/herd --level easy --seed 1 --text
+
+always prints this riddle, whose answer is 18:
+
+    Bashir and the Borrowed Goat
+
+    Bashir keeps a herd of goats. Yara and Nadia come to visit, bringing no goats.
+
+    1. Yara takes one third of Bashir's original herd, and then 1 more from Bashir.
+    2. To make the next division work, Bashir borrows 1 goat from a trader.
+    3. Nadia takes one quarter of what remains in Bashir's herd, counting the borrowed goat.
+    4. Bashir returns the borrowed goat to the trader.
+
+    At the end:
+    - Bashir has 8 goats.
+
+    How many goats were in Bashir's original herd?
+
+    An "original herd" is that person's herd at the very start. "What remains" is all that's in the herd at that moment.
+
+    Sharing Out the Herd: level easy, seed 1
+
+A riddle asks for the starting herd of each of its herders. Each starts with at least 6 animals, and a
+loan, of 1 or 2, is only made when the next division needs it. `--level` chooses how hard the riddle is:
+
+| Level | Events | Herders | Largest herd | What it adds |
+|-|-|-|-|-|
+| easy | 3 or 4 | 1 or 2 | 40 | unit fractions, gifts, a loan or a doubling |
+| medium (the default) | 5 | 1 or 2 | 60 | other fractions, later shares of the original herd, and final facts such as a total or "twice as many" |
+| hard | 7 | 2 or 3 | 72 | a longer mix of those, always with a loan and a doubling |
+
+`--animal` takes camel, goat, sheep or llama. If you leave it out, the seed chooses one. Each page's
+footer gives its level and seed, so a lost key can be made again from those, the animal and any story
+file. The exit code is 2 for a wrong option, and 1 if a file can't be saved or a story is refused.
 
 `--paper` takes `a4`, which is 794 by 1123 dots, or `letter`, which is 816 by 1056. It sets the size
 of both pages, and does nothing with `--text`. The bars can be read in black and white.
@@ -29,9 +58,10 @@ use a wider typeface, and then some lines can touch.
 
 ## Your own story
 With `--story FILE`, you write the events, and the program finds the numbers, chooses the final facts
-unless you list them, and makes both pages. The file is UTF-8, with one item to a line. This one has
-every form:
+unless you list them, and makes both pages. The file is UTF-8, with one item to a line. These commands
+write one that has every form, and make its pages:
 
+    cat > tmp/own.txt <<'END'
     herder Omar 17
     herder Zoë
     Omar borrows 1
@@ -42,7 +72,10 @@ every form:
     Lucy takes 2/5 of Zoë's remainder and 2 more
     tell Zoë
     tell total
+    END
+    tmp/herd --story tmp/own.txt --out tmp/own-story.svg --key tmp/own-key.svg
 
+A story file has to keep these rules:
 - One to three herders come first, each with or without a start. One to seven events follow, and then
   any `tell` lines, which don't count as events.
 - Any other name is a visitor, who only receives gifts and shares. There are six people at most, and
@@ -107,13 +140,13 @@ the limits allow, so the 17 camels have 18. Otherwise it's undone like a share o
 41 camels have 21. Either way, the key then uses the fewest boxes.
 
 ## What's proved
-Of a riddle's numbers (src/riddle.stet):
+These things are proved of a riddle's numbers (src/riddle.stet):
 - The events and the final facts allow exactly one starting herd for each herder. That covers every
   herd that a 64-bit number can count, and not just those that the search tries.
 - No animal is created or lost.
 - Working backward finds each herder's true herd at every stage.
 
-Of a teacher's story, once its file has been read (src/fitting.stet):
+These are proved of a teacher's story, once its file has been read (src/fitting.stet):
 - The riddle has the story's events, in order, and as many herders. Any start that's given is the
   answer.
 - Each herder starts with at least 6 animals, and never passes the level's limit.
@@ -122,13 +155,13 @@ Of a teacher's story, once its file has been read (src/fitting.stet):
 - Every start is tried before a story is refused for its numbers. Judging each start is only tested, so
   it isn't proved that a story is refused only if no start fits.
 
-Of the story's sentences (src/wording.stet):
+These are proved of the story's sentences (src/wording.stet):
 - There's one for each event, in order, and one for each final fact.
 - A share's sentence names the taker and the giver, and says right after the fraction whether it's
   of the original herd or of what remains.
 - If a share or a doubling counts borrowed animals, its sentence says so.
 
-Of the key (src/key.stet):
+These are proved of the key (src/key.stet, src/undoing.stet and src/check_table.stet):
 - It undoes every event once, from the last to the first, and each step quotes its own event.
 - In each of those steps, what a herder's bars put back or take off leads from the true herd after
   the event to the true herd before it.
@@ -149,30 +182,30 @@ Every riddle, a teacher's too, is played forward and then worked backward. It ge
 It's proved that no riddle gets past this check without those holding.
 
 ## What's only tested
-- That the search finds a riddle, and that no riddle reveals a spare fact unless a teacher lists it.
-- That each loan is needed, and is of 1 or 2 animals.
-- That herds stay within the level's limit in the program's own stories.
-- The reading of a story file, its names on the pages, the refusals and their reasons, that every
-  fraction or doubling moves an animal, and that consecutive seeds give every start.
-- That `tell` lines don't change a seed's start, and that as many facts as herders are always enough.
-- That the key uses the fewest boxes.
-- That a seed gives the riddle and the working that it gave before, for a hundred seeds of each level.
-- The rest of the story's words, such as its fractions, counts and final facts. So it's only tested
-  that the riddle a pupil reads is the one that's proved to have one answer.
-- The answer at the top of the key, the key's sentences, and the labels of its bars and table rows.
-- How a bar is cut into parts, and the bars of "Start from the end" and "Measure a box".
-- The drawings, which are read back from the SVG: each cell's width, number and fill, and who stands
-  at each end of an arrow.
-- That each cell's number is in it, right below it, or in one label for a row of equal cells.
-- That a sketch has any loan and any extra that its sentence has.
-- That the kinds of cell differ in gray, and that their numbers are clear (src/gray.tests). The grays
-  are worked out from the SVG's colors.
-- That no sum or amount in the key's working is cut across two lines.
-- That the paper changes no word or number, and that the story keeps its type sizes on both.
-- That text stays on the page and clear of other text, on both papers. This goes by the program's own
-  estimate of a line's width, and no test looks at a page in a viewer or prints one.
-- The options, the exit codes, the saving of files, and that neither page replaces the other or the
-  story file.
+- **Making a riddle.** Tests check that the search finds a riddle, that its herds stay within the
+  level's limit, and that it reveals no spare fact unless a teacher lists one. They check that each
+  loan is needed and is of 1 or 2 animals, and that a hundred seeds of each level keep their riddles
+  and their workings.
+- **A teacher's story.** Reading the file, putting its names on the pages, and giving the right reason
+  for a refusal are only tested. So are the rules that every fraction or doubling moves an animal, that
+  consecutive seeds give every start, that `tell` lines don't change a seed's start, and that as many
+  facts as herders are always enough.
+- **The words.** The story's fractions, counts, final facts and other words are only tested, so it isn't
+  proved that the riddle a pupil reads is the one that has one answer. The same goes for the answer at
+  the top of the key, its sentences, and the labels of its bars and table rows.
+- **The bars and sketches.** Tests check that the key uses the fewest boxes, how a bar is cut into parts,
+  and the bars of "Start from the end" and "Measure a box". They read the SVG back for each cell's
+  width, fill and number, and where that number goes, and for each sketch's people, loan and extra.
+  They work out from its colors that the kinds of cell differ in gray, and that their numbers are clear.
+- **The layout.** Tests check that text stays on the page and clear of other text, and that no sum or
+  amount in the key's working is cut across two lines. Both papers have to show the same words and
+  numbers, with the story at its full type sizes. This goes by the program's own estimate of a line's
+  width, and no test looks at a page in a viewer or prints one.
+- **The command.** The options, the exit codes and the saving of files are only tested, as is the rule
+  that neither page replaces the other or the story file.
+
+`stet prove` proves the claims, and `stet test --scripts` runs the tests. Each module's tests are beside
+it in src/, and those of the whole command are in src/command/.
 
 The scripts in test/ need python3. solve_pages.py reads some 450 printed stories, and solves each
 from its words by algebra. It then checks the key's answer, quotations, sentences and table against
