@@ -28,7 +28,14 @@ pub data Script {
 } where 1 <= herders.size <= max_herders
 
 pub fn Script.herder_count(self) -> Herders { @herders.size }
-pub fn Script.events(self) -> List<Event> { events_of(@event_lines) }
+
+pub fn Script.events(self) -> List<Event> {
+  // The claims about a teacher's riddle go by this list, so it has to be the file's own.
+  claim result.size == @event_lines.size
+  claim every at, line in @event_lines { result[at] == line.event }
+
+  events_of(@event_lines)
+}
 
 fn events_of(lines: [EventLine]) -> List<Event> { lines.map(line => line.event) }
 
