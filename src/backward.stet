@@ -203,6 +203,7 @@ fn solve_at_scale(puzzle: Puzzle, ending: Ending, scale: Scale) -> Working? {
   prove every stages: List<Stage> {
     if fits(puzzle, stages) { agrees(working, stages, puzzle.herders) }
   } by {
+    // This lemma says why the answer is the only one.
     if fits(puzzle, stages) { measuring_is_true(working, stages, puzzle.herders) }
   }
 

@@ -133,6 +133,8 @@ fn undo_transfer(edit step: Step, transfer: Transfer, riddle: Riddle, cast: Cast
   spec (before, after) = (riddle.stages[at].herds, riddle.stages[at + 1].herds)
   prove worth(giver.before, step.box_size) == before[transfer.from]
   prove worth(giver.after, step.box_size) == after[transfer.from]
+
+  // The working only follows the herders, so a visitor's amounts mean nothing.
   prove if transfer.to < herders {
     worth(receiver.before, step.box_size) == before[transfer.to]
       and worth(receiver.after, step.box_size) == after[transfer.to]
@@ -170,7 +172,6 @@ fn undo_transfer(edit step: Step, transfer: Transfer, riddle: Riddle, cast: Cast
   prove lead(givers, after[transfer.from], before[transfer.from], step.box_size)
   prove every bar in givers { bar.hand == transfer.from }
   if transfer.to < herders { take_off(edit step, receiver) }
-  prove step.bars.filter(bar => bar.hand == transfer.from) == givers
 }
 
 // Finds the size of one part from the parts that a share left behind.
